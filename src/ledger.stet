@@ -26,12 +26,20 @@ pub data Job {
 
 pub fn Job.is_pending(self) -> Bool { @outcome is none and not @is_withdrawn }
 
+// A copy that has left the daemon, in whole or in part. `user` is the Unix user who fetched it.
+pub data Handout { file: FileId, use: Text, recipient: Text, user: Int, at: Moment }
+
+// A recalled copy is one that staff have to ask for back.
+pub data HandedOut { handout: Handout, is_recalled: Bool = false }
+pub type CopyId = Size
+
 pub type Ledger {
   pub readonly consents: Consents = Consents.new(),
   pub readonly originals: Map<Text, Content> = Map(),
   pub readonly jobs: List<Job> = [],
   // The latest job of each name.
   pub readonly job_ids: Map<Text, JobId> = Map(),
+  pub readonly copies: List<HandedOut> = [],
 }
 
 pub fn Ledger.new() -> Ledger { Ledger {} }
@@ -83,14 +91,25 @@ pub fn Ledger.end_job(edit self, id: JobId, outcome: Outcome) {
   @jobs[id].outcome = outcome
 }
 
+pub fn Ledger.hand_out(edit self, handout: Handout) {
+  require @permits(handout.file, handout.use)
+
+  @copies.push(HandedOut { handout })
+}
+
 // Takes back permission, and withdraws each job that was ordered for a use that it no longer
-// permits, or that read the output of such a job.
+// permits, or that read the output of such a job. Then recalls the copies that aren't permitted.
 pub fn Ledger.withdraw(edit self, withdrawal: Withdrawal) {
   @consents.withdraw(withdrawal)
 
   // A job comes after its sources, so one pass reaches all that was made from a withdrawn file.
   for id in 0..@jobs.size {
     if has_lost_permission(@consents, @jobs, @jobs[id]) { @jobs[id].is_withdrawn = true }
+  }
+
+  for id in 0..@copies.size {
+    handout = @copies[id].handout
+    if not @permits(handout.file, handout.use) { @copies[id].is_recalled = true }
   }
 }
 

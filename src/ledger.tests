@@ -71,3 +71,18 @@ test "permission that's given again brings nothing back" {
   ledger.grant(Grant { recording: "story", speaker: "mere", use: "teaching" })
   expect ledger.uses("story") == "teaching" and ledger.uses("clip") == ""
 }
+
+test "a withdrawal recalls the copies for that use, and every copy of what's set aside" {
+  var ledger = sample()
+  for name in ["story", "transcript", "clip"] {
+    for use in ["research", "teaching"] {
+      file = ledger.file(name)
+      ledger.hand_out(Handout { file, use, recipient: "{name}:{use}", user: 0, at: Moment.epoch() })
+    }
+  }
+
+  ledger.withdraw(Withdrawal { speaker: "mere", uses: ["research"] })
+  recalled = ledger.copies.filter(each => each.is_recalled).map(each => copy each.handout.recipient)
+  expect recalled.join(" ")
+    == "story:research transcript:research transcript:teaching clip:research"
+}
