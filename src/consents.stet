@@ -39,7 +39,7 @@ pub fn Consents.speaks_in(self, speaker: Str, recording: Str) -> Bool {
 
 pub fn Consents.add_recording(edit self, recording: Str, speakers: [Text]) {
   require not @speakers.has(recording)
-  claim identical(@grants, old @grants)
+  claim @speakers.get(recording) == speakers and identical(@grants, old @grants)
 
   @speakers[recording] = speakers
 }

@@ -41,6 +41,52 @@ pub type Ledger {
   pub readonly job_ids: Map<Text, JobId> = Map(),
   pub readonly copies: List<HandedOut> = [],
 }
+  claim every name, _ in @consents.speakers { @originals.has(name) }
+  // Each job carries the restrictions of each of its sources.
+  claim every id, job in @jobs {
+    every source in job.sources { inherits(@jobs, id, source) }
+  }
+  claim every job in @jobs {
+    every source in job.sources {
+      if source is :output(id) and @jobs[id].is_withdrawn { job.is_withdrawn }
+    }
+  }
+  // A job that isn't withdrawn has permission for the use that it was ordered for.
+  claim every job in @jobs {
+    job.is_withdrawn or all_permit(@consents, job, job.order.use)
+  }
+  // A copy whose use isn't permitted is listed for recall.
+  claim every each in @copies {
+    each.is_recalled or file_permits(@consents, @jobs, each.handout.file, each.handout.use)
+  }
+  // No recording is replaced, and no speaker is dropped from one.
+  claim every method {
+    every name, content in old @originals {
+      @originals.get(name) == content
+        and @consents.speakers.get(name) == (old @consents).speakers.get(name)
+    }
+  }
+  // What's withdrawn stays withdrawn, and no copy is forgotten.
+  claim every method {
+    every id, job in old @jobs {
+      id < @jobs.size and (@jobs[id].is_withdrawn or not job.is_withdrawn)
+    }
+  }
+  claim every method {
+    every id, each in old @copies {
+      id < @copies.size
+        and @copies[id].handout == each.handout
+        and (@copies[id].is_recalled or not each.is_recalled)
+    }
+  }
+
+spec fn inherits(jobs: [Job], id: Int, source: FileId) -> Bool {
+  match source {
+    :recording(name) => jobs[id].recordings.has(name)
+    :output(earlier) => earlier < id
+      and every name in jobs[earlier].recordings { jobs[id].recordings.has(name) }
+  }
+}
 
 pub fn Ledger.new() -> Ledger { Ledger {} }
 
@@ -49,10 +95,14 @@ pub fn Ledger.find(self, name: Str) -> FileId? {
 }
 
 pub fn Ledger.permits(self, file: FileId, use: Str) -> Bool {
+  file_permits(@consents, @jobs, file, use)
+}
+
+fn file_permits(consents: Consents, jobs: [Job], file: FileId, use: Str) -> Bool {
   match file {
-    :recording(name) => @consents.permits(name, use)
+    :recording(name) => consents.permits(name, use)
     :output(id) =>
-      @jobs.get(id) is some(job) and not job.is_withdrawn and all_permit(@consents, job, use)
+      jobs.get(id) is some(job) and not job.is_withdrawn and all_permit(consents, job, use)
   }
 }
 
@@ -97,23 +147,77 @@ pub fn Ledger.hand_out(edit self, handout: Handout) {
   @copies.push(HandedOut { handout })
 }
 
-// Takes back permission, and withdraws each job that was ordered for a use that it no longer
-// permits, or that read the output of such a job. Then recalls the copies that aren't permitted.
+// Takes back permission, withdraws the jobs that depended on it, and recalls their copies.
 pub fn Ledger.withdraw(edit self, withdrawal: Withdrawal) {
+  claim every grant: Grant {
+    @consents.grants.has(grant)
+      == ((old @consents).grants.has(grant) and not withdrawal.covers(grant))
+  }
+
+  // Nothing is withdrawn or recalled without cause.
+  claim every id, job in old @jobs {
+    @jobs[id].is_withdrawn == (job.is_withdrawn or is_affected(@consents, @jobs, job))
+  }
+
+  claim every id, each in old @copies {
+    @copies[id].is_recalled
+      == (each.is_recalled or not @permits(each.handout.file, each.handout.use))
+  }
+
   @consents.withdraw(withdrawal)
 
   // A job comes after its sources, so one pass reaches all that was made from a withdrawn file.
   for id in 0..@jobs.size {
+    invariant every at, job in old @jobs {
+      @jobs[at].is_withdrawn
+        == (job.is_withdrawn or (at < id and is_affected(@consents, @jobs, job)))
+    }
+
     if has_lost_permission(@consents, @jobs, @jobs[id]) { @jobs[id].is_withdrawn = true }
   }
 
-  for id in 0..@copies.size {
-    handout = @copies[id].handout
-    if not @permits(handout.file, handout.use) { @copies[id].is_recalled = true }
+  for edit each in @copies {
+    if not file_permits(@consents, @jobs, each.handout.file, each.handout.use) {
+      each.is_recalled = true
+    }
   }
 }
 
 fn has_lost_permission(consents: Consents, jobs: [Job], job: Job) -> Bool {
   not all_permit(consents, job, job.order.use)
     or job.sources.any(source => source is :output(id) and jobs[id].is_withdrawn)
+}
+
+spec fn is_affected(consents: Consents, jobs: [Job], job: Job) -> Bool {
+  (any recording in job.recordings { not consents.permits(recording, job.order.use) })
+    or any source in job.sources {
+      source is :output(id) and id < jobs.size and jobs[id].is_withdrawn
+    }
+}
+
+// An output permits only the uses that all its sources permit.
+pub proof fn sources_permit_it_too(ledger: Ledger, id: JobId, use: Text) {
+  require ledger.permits(:output(id), use)
+  claim every source in ledger.jobs[id].sources { ledger.permits(source, use) }
+}
+
+// Whether each file in `chain` was read by the job that made the one before it.
+spec fn is_lineage(jobs: [Job], chain: [FileId]) -> Bool {
+  every at in 1..chain.size {
+    chain[at - 1] is :output(id) and id < jobs.size and jobs[id].sources.has(chain[at])
+  }
+}
+
+// Nobody's voice is used for something that they haven't agreed to, however many jobs it has been
+// through.
+pub proof fn every_voice_agreed(ledger: Ledger, chain: [FileId], grant: Grant) {
+  require chain.last() == :recording(grant.recording) and is_lineage(ledger.jobs, chain)
+  require ledger.consents.speaks_in(grant.speaker, grant.recording)
+  require ledger.permits(chain[0], grant.use)
+  claim ledger.consents.grants.has(grant)
+
+  if chain.size > 1 and chain[0] is :output(id) {
+    sources_permit_it_too(ledger, id, grant.use)
+    every_voice_agreed(ledger, chain[1..], grant)
+  }
 }
