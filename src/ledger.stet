@@ -25,6 +25,7 @@ pub data Job {
 }
 
 pub fn Job.is_pending(self) -> Bool { @outcome is none and not @is_withdrawn }
+pub fn Job.has_succeeded(self) -> Bool { @outcome is some(:made(_)) }
 
 // A copy that has left the daemon, in whole or in part. `user` is the Unix user who fetched it.
 pub data Handout { file: FileId, use: Text, recipient: Text, user: Int, at: Moment }
@@ -94,6 +95,21 @@ pub fn Ledger.find(self, name: Str) -> FileId? {
   if @originals.has(name) { :recording(name) } else { :output(try @job_ids.get(name)) }
 }
 
+pub fn Ledger.name_of(self, file: FileId) -> Text {
+  match file {
+    :recording(name) => name
+    :output(id) => @jobs[id].order.name
+  }
+}
+
+pub fn Ledger.is_pending(self, id: JobId) -> Bool {
+  @jobs.get(id) is some(job) and job.is_pending()
+}
+
+pub fn Ledger.is_withdrawn(self, file: FileId) -> Bool {
+  file is :output(id) and @jobs[id].is_withdrawn
+}
+
 pub fn Ledger.permits(self, file: FileId, use: Str) -> Bool {
   file_permits(@consents, @jobs, file, use)
 }
@@ -136,7 +152,7 @@ pub fn Ledger.submit(edit self, order: Order, sources: [FileId]) {
 }
 
 pub fn Ledger.end_job(edit self, id: JobId, outcome: Outcome) {
-  require @jobs.get(id) is some(job) and job.is_pending()
+  require @is_pending(id)
 
   @jobs[id].outcome = outcome
 }

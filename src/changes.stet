@@ -1,0 +1,123 @@
+// Everything that can happen to the ledger, and the reasons for refusing it.
+import ./consents { Grant, Withdrawal }
+import ./ledger { Content, FileId, Handout, JobId, Ledger, Order, Outcome }
+
+// One speaker's yes to each of these uses of each of these recordings.
+pub data Permission { speaker: Text, recordings: List<Text>, uses: List<Text> }
+
+pub type Change =
+  | add_recording(name: Text, speakers: List<Text>, content: Content)
+  | permit(Permission)
+  | withdraw(Withdrawal)
+  | submit(Order)
+  | end_job(JobId, Outcome)
+  | hand_out(Handout)
+
+pub type Refusal =
+  | name_taken(Text)
+  | no_such_file(Text)
+  | no_inputs
+  | not_made(Text)
+  | withdrawn(Text)
+  | not_pending
+  | unknown_speaker(Text)
+  | unknown_use(Text)
+  | not_a_speaker(speaker: Text, recording: Text)
+  | not_permitted(name: Text, use: Text)
+
+pub fn Refusal.message(self) -> Text {
+  match self {
+    :name_taken(name) => "the name {name} is taken"
+    :no_such_file(name) => "nothing is named {name}"
+    :no_inputs => "a job needs at least one input"
+    :not_made(name) => "{name} hasn't been made"
+    :withdrawn(name) => "permission for {name} was withdrawn"
+    :not_pending => "that job has already ended"
+    :unknown_speaker(speaker) => "no recording has a speaker named {speaker}"
+    :unknown_use(use) => "nobody has ever permitted a use named {use}"
+    :not_a_speaker(speaker, recording) =>
+      "{speaker} isn't a speaker in a recording named {recording}"
+    :not_permitted(name, use) => "{name} isn't permitted for {use}"
+  }
+}
+
+// Fails with a Refusal unless the change may be applied.
+pub fn check(ledger: Ledger, change: Change) {
+  match change {
+    :add_recording(name, _, _) => check_name_is_free(ledger, name)
+    :permit(permission) => check_speaks_in(ledger, permission.speaker, permission.recordings)
+    :withdraw(withdrawal) => check_withdrawal(ledger, withdrawal)
+    :submit(order) => {
+      check_name_is_free(ledger, order.name)
+      if order.inputs.is_empty() { fail Refusal.no_inputs }
+      for input in order.inputs { check_permits(ledger, find_made(ledger, input), order.use) }
+    }
+    :end_job(id, _) => if not ledger.is_pending(id) { fail Refusal.not_pending }
+    :hand_out(handout) => check_permits(ledger, handout.file, handout.use)
+  }
+}
+
+// Applies a change that `check` has passed.
+pub fn apply(edit ledger: Ledger, change: Change) {
+  match change {
+    :add_recording(name, speakers, content) => ledger.add_recording(name, speakers, content)
+    :permit(Permission { speaker, recordings, uses }) => for recording in recordings {
+      for use in uses { ledger.grant(Grant { recording, speaker, use }) }
+    }
+    :withdraw(withdrawal) => ledger.withdraw(withdrawal)
+    :submit(order) => {
+      sources = order.inputs.map(input => ledger.find(input) else panic("check found each input"))
+      ledger.submit(order, sources)
+    }
+    :end_job(id, outcome) => ledger.end_job(id, outcome)
+    :hand_out(handout) => ledger.hand_out(handout)
+  }
+}
+
+pub fn find(ledger: Ledger, name: Str) -> FileId {
+  ledger.find(name) else fail Refusal.no_such_file(name)
+}
+
+// Finds a recording, or the output of a job that succeeded.
+pub fn find_made(ledger: Ledger, name: Str) -> FileId {
+  file = find(ledger, name)
+  if file is :output(id) and not ledger.jobs[id].has_succeeded() { fail Refusal.not_made(name) }
+  file
+}
+
+// A job that failed or was stopped gives its name up, so that staff can try again.
+fn check_name_is_free(ledger: Ledger, name: Str) {
+  is_taken = match ledger.find(name) else return {
+    :recording(_) => true
+    :output(id) => ledger.is_pending(id) or ledger.jobs[id].has_succeeded()
+  }
+
+  if is_taken { fail Refusal.name_taken(name) }
+}
+
+fn check_permits(ledger: Ledger, file: FileId, use: Str) {
+  if ledger.permits(file, use) { return }
+  if ledger.is_withdrawn(file) { fail Refusal.withdrawn(ledger.name_of(file)) }
+  fail Refusal.not_permitted(ledger.name_of(file), use)
+}
+
+fn check_speaks_in(ledger: Ledger, speaker: Str, recordings: [Text]) {
+  for recording in recordings {
+    if not ledger.consents.speaks_in(speaker, recording) {
+      fail Refusal.not_a_speaker(speaker, recording)
+    }
+  }
+}
+
+// A misspelled withdrawal would take nothing back, so it mustn't be acknowledged.
+fn check_withdrawal(ledger: Ledger, withdrawal: Withdrawal) {
+  Withdrawal { speaker, recordings, uses } = withdrawal
+  if not ledger.consents.speakers.any((_, all) => all.has(speaker)) {
+    fail Refusal.unknown_speaker(speaker)
+  }
+
+  check_speaks_in(ledger, speaker, recordings)
+  for use in uses {
+    if not ledger.consents.known_uses.has(use) { fail Refusal.unknown_use(use) }
+  }
+}
