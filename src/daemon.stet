@@ -1,0 +1,67 @@
+// Listens on the socket, and answers each request in a task of its own.
+import file_details
+import io
+import net
+import tasks
+import ./changes { Refusal }
+import ./ledger { Content }
+import ./names
+import ./office { Books, Office }
+import ./protocol { Add, Reply, Request, Wire }
+import ./vault { Draft, Vault }
+
+// Serves until the task is canceled. Only this user may connect, and the members of `staff_group`.
+pub fn serve(data: Path, socket: Path, staff_group: Int?) {
+  io.make_private_folders(data)
+  with Office = Books.open(data) {
+    vault = Vault.open(data)
+    listener = net.listen_at(socket)
+    if staff_group is some(group) {
+      file_details.chown(socket, none, group)
+      file_details.chmod(socket, 0o660)
+    }
+
+    Log.line("listening on {socket.display()}")
+    tasks.workers(() => listener.next_client(), client => answer(vault, client))
+  }
+}
+
+fn answer(vault: Vault, take client: net.Conn) {
+  :known(peer) = Sockets.peer_credentials(client) else return
+  var wire = Wire.to_client(client)
+  reply: Reply = Reply.done(handle(vault, edit wire, peer.user)) catch e {
+    match e {
+      Refusal(refusal) => :refused(refusal.message())
+      else => {
+        Log.line("a request failed: {e}")
+        :failed("{e}")
+      }
+    }
+  }
+
+  wire.send(reply) catch e { Log.line("a reply was lost: {e}") }
+}
+
+fn handle(vault: Vault, edit wire: Wire, user: Int) -> Text {
+  match wire.receive<Request>() {
+    :add(request) => add(vault, edit wire, request, user)
+    :list => Office.list()
+  }
+}
+
+fn add(vault: Vault, edit wire: Wire, request: Add, user: Int) -> Text {
+  Add { name, size, .. } = request
+  speakers = names.keys(request.speakers)
+
+  // This spares the client a long upload. The commit checks again.
+  Office.check(:add_recording(name, speakers, Content { size, sha256: "" }))
+  wire.send(Reply.ready)
+  vault.with_scratch(folder => {
+    draft = Draft.write(folder, write => wire.receive_bytes(size, write))
+    wire.receive_confirmation()
+    vault.keep_original(draft)
+    Office.commit(:add_recording(name, speakers, draft.content), user)
+  })
+
+  "added {name}, with no uses permitted yet\n"
+}

@@ -1,0 +1,28 @@
+// The names that staff type.
+import unicode
+
+// The name of a recording or an output. A job finds each input under its name, so it has to be a
+// file name that Linux accepts.
+pub type Name = Text where is_name(it), "must be a file name, with no slash or control character"
+
+fn is_name(text: Str) -> Bool {
+  is_one_line(text) and text.size <= 255 and not text.has('/') and text != "." and text != ".."
+}
+
+// A speaker, a use or a recipient.
+pub type Label = Text where is_one_line(it), "can't be blank or have a control character"
+
+fn is_one_line(text: Str) -> Bool {
+  not unicode.trim(text).is_empty() and not text.char_list().any(c => c.is_unsafe_to_print())
+}
+
+// Speakers and uses are compared by this. Otherwise a withdrawal could miss a recording whose
+// speaker was typed in another case, or on a keyboard that encodes macrons the other way.
+pub fn key(label: Str) -> Text { unicode.words(unicode.name_key(label)).join(" ") }
+
+pub fn keys(labels: [Label]) -> List<Text> { Set.of(labels.map(label => key(label))).keys() }
+
+expect key(" He\u{304}mi  PARATA") == key("Hēmi Parata")
+expect key("Hemi") != key("Hēmi")
+expect is_name("kōrero 1.wav")
+expect not is_name(each("", "..", "a/b", "a\nb", "a".repeat(256)))

@@ -1,0 +1,102 @@
+// What a client and the daemon say to each other. A connection carries one request. Each message
+// is a line of JSON, and a file's bytes follow the message that gives their size.
+import error
+import json { Json }
+import net
+import streams
+import tasks
+import ./names { Label, Name }
+
+const max_request_bytes = 16 << 20
+
+// How long the daemon waits for a client that has gone quiet.
+const client_patience = 10m
+
+pub type Names = List<Name> where it.size > 0, "is needed at least once"
+pub type Labels = List<Label> where it.size > 0, "is needed at least once"
+
+pub data Add { name: Name, speakers: Labels, size: Size }
+
+pub type Request = add(Add) | list
+
+pub Request is Json { tag = :member("request") }
+
+// `ready` asks for a file's bytes. The others end the conversation.
+pub type Reply = ready | done(Text) | refused(Text) | failed(Text)
+
+pub Reply is Json
+
+// A client's word that a file's bytes were whole.
+const confirmation = `"whole"`
+
+pub type Wire {
+  pub readonly connection: net.Conn,
+  buffer: streams.Buffer,
+  patience: Duration,
+  max_line_bytes: Size,
+}
+
+pub fn Wire.to_client(take connection: net.Conn) -> Wire {
+  Wire {
+    connection,
+    buffer: streams.Buffer.new(),
+    patience: client_patience,
+    max_line_bytes: max_request_bytes,
+  }
+}
+
+pub fn Wire.to_daemon(take connection: net.Conn) -> Wire {
+  Wire {
+    connection,
+    buffer: streams.Buffer.new(),
+    patience: forever,
+    max_line_bytes: Size.largest(),
+  }
+}
+
+pub fn Wire.send<T: Json>(self, message: T) { @send_bytes("{json.encode(message)}\n") }
+
+pub fn Wire.send_bytes(self, bytes: [u8]) {
+  tasks.limit_waits(@patience, () => @connection.add(bytes))
+}
+
+pub fn Wire.confirm(self) { @send_bytes("{confirmation}\n") }
+
+// A misspelled field is refused, since a request without it might mean something else.
+pub fn Wire.receive<T: Json + Owned>(edit self) -> T {
+  json.decode_strict<T>(@receive_line()) catch json.Error(e) {
+    fail error.other("bad message: {e}")
+  }
+}
+
+pub fn Wire.receive_confirmation(edit self) {
+  if @receive_line() != confirmation.bytes { fail error.other("the transfer wasn't confirmed") }
+}
+
+pub fn Wire.receive_bytes<E>(edit self, size: Size, add: fn([u8]) fails E) {
+  var left = size
+  while left > 0 {
+    if @buffer.is_empty() { @read_more() }
+    count = min(left, @buffer.size())
+    add(@buffer.read(count))
+    left -= count
+  }
+}
+
+fn Wire.receive_line(edit self) -> List<u8> {
+  var line = List<u8>()
+  loop {
+    (part, rest) = @buffer.buffered().cut('\n')
+    is_whole = rest is not none
+    line.extend(part)
+    if line.size > @max_line_bytes { fail error.other("the message is too long") }
+    @buffer.skip(if is_whole { part.size + 1 } else { part.size })
+    if is_whole { return line }
+    @read_more()
+  }
+}
+
+fn Wire.read_more(edit self) {
+  piece = tasks.limit_waits(@patience, () => @connection.next())
+  @buffer.push(piece else fail error.other("the connection closed early"))
+}

@@ -1,0 +1,34 @@
+// Helpers for the tests that run the real daemon and client on a simulated machine.
+import server/scenarios { CommandResult, HostProcess, becomes_true, run_command, start_command }
+
+const recordings: [(Str, [u8])] = [("story.wav", "he kōrero\n"), ("song.wav", "he waiata\n")]
+
+pub fn with_daemon(main: concurrent fn() -> u8, steps: fn()) {
+  scenarios.run(
+    main,
+    autostart: false,
+    settings: ["CONSENT_SOCKET=socket"],
+    files: recordings,
+    () => {
+      _ = start_daemon()
+      steps()
+    },
+  )
+}
+
+pub fn start_daemon() -> HostProcess {
+  daemon = start_command("serve --data data")
+  expect becomes_true(1m, () => daemon.stderr().contains("listening"))
+  daemon
+}
+
+// Runs a command that has to succeed, and returns what it printed.
+pub fn ok(arguments: Str) -> Text {
+  result = run_command(arguments)
+  expect result == CommandResult { stdout: result.stdout }
+  result.stdout
+}
+
+pub fn refused(reason: Str) -> CommandResult {
+  CommandResult { exit_code: 1, stderr: "refused: {reason}\n" }
+}
