@@ -13,6 +13,9 @@ pub type Change =
   | end_job(JobId, Outcome)
   | hand_out(Handout)
 
+// Whether the change only takes something away, so that it's safer to apply than to refuse.
+pub fn Change.only_restricts(self) -> Bool { self is :withdraw(_) | :end_job(_, :failed(_, _)) }
+
 pub type Refusal =
   | name_taken(Text)
   | no_such_file(Text)

@@ -1,13 +1,15 @@
 // Listens on the socket, and answers each request in a task of its own.
+import error
 import file_details
 import io
 import net
 import tasks
-import ./changes { Refusal }
+import ./changes { Permission, Refusal }
+import ./consents { Withdrawal }
 import ./ledger { Content }
 import ./names
 import ./office { Books, Office }
-import ./protocol { Add, Reply, Request, Wire }
+import ./protocol { Add, Permit, Reply, Request, Wire, Withdraw }
 import ./vault { Draft, Vault }
 
 // Serves until the task is canceled. Only this user may connect, and the members of `staff_group`.
@@ -22,7 +24,17 @@ pub fn serve(data: Path, socket: Path, staff_group: Int?) {
     }
 
     Log.line("listening on {socket.display()}")
-    tasks.workers(() => listener.next_client(), client => answer(vault, client))
+    _ = tasks.all(
+      () => tasks.workers(() => listener.next_client(), client => answer(vault, client)),
+      keep_saving,
+    )
+  }
+}
+
+// Retries any withdrawal that the disk refused, in case nobody repeats it.
+fn keep_saving() {
+  while tasks.sleep(5s) is :woke {
+    Office.catch_up() catch e { Log.line("still not saved: {e}") }
   }
 }
 
@@ -45,7 +57,10 @@ fn answer(vault: Vault, take client: net.Conn) {
 fn handle(vault: Vault, edit wire: Wire, user: Int) -> Text {
   match wire.receive<Request>() {
     :add(request) => add(vault, edit wire, request, user)
-    :list => Office.list()
+    :permit(request) => permit(request, user)
+    :withdraw(request) => withdraw(request, user)
+    :list => Office.report(:everything)
+    :show(file) => Office.report(:file(file.name))
   }
 }
 
@@ -64,4 +79,25 @@ fn add(vault: Vault, edit wire: Wire, request: Add, user: Int) -> Text {
   })
 
   "added {name}, with no uses permitted yet\n"
+}
+
+fn permit(request: Permit, user: Int) -> Text {
+  speaker = names.key(request.speaker)
+  recordings = request.recordings.map(name => Text(name))
+  Office.commit(:permit(Permission { speaker, recordings, uses: names.keys(request.uses) }), user)
+  Office.report(:wishes(speaker, recordings))
+}
+
+fn withdraw(request: Withdraw, user: Int) -> Text {
+  withdrawal = Withdrawal {
+    speaker: names.key(request.speaker),
+    recordings: request.recordings.map(name => Text(name)),
+    uses: names.keys(request.uses),
+  }
+
+  Office.commit(:withdraw(withdrawal), user) catch error.Error(e) {
+    fail error.other("the withdrawal is in force, but isn't saved yet, so repeat it: {e}")
+  }
+
+  Office.report(:withdrawal(withdrawal))
 }

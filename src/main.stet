@@ -9,13 +9,16 @@ import sockets
 import system
 import ./client
 import ./daemon
-import ./names { Name }
-import ./protocol { Labels }
+import ./names { Label, Name }
+import ./protocol { Labels, Named, Names }
 
 // Processes recordings for the uses that their speakers permit.
 type Command =
   | serve(Serve)                          // run the daemon
   | add(name: Name, file: cli.File, Add)  // store an original recording
+  | permit(speaker: Label, Permit)        // record a speaker's permission
+  | withdraw(speaker: Label, Withdraw)    // take permission back, and list what that affects
+  | show(name: Name)                      // describe a recording or an output
   | list                                  // list the recordings and outputs
 
 data Serve {
@@ -27,9 +30,21 @@ data Add {
   speakers: Labels,  // someone whose permission it needs (repeat for each)
 }
 
+data Permit {
+  recordings: Names,  // a recording that they speak in (repeat for each)
+  uses: Labels,       // a use that they permit (repeat for each)
+}
+
+data Withdraw {
+  recordings: List<Name>,  // just from this recording, and not from all of theirs
+  uses: List<Label>,       // just this use, and not every use
+}
+
 Command is cli.Cli
 Serve is cli.Cli { data as "--data FOLDER", staff_group as "--staff-group GID" }
 Add is cli.Cli { speakers as "--speaker NAME" }
+Permit is cli.Cli { recordings as "--recording NAME", uses as "--use USE" }
+Withdraw is cli.Cli { recordings as "--recording NAME", uses as "--use USE" }
 
 // Returns the text to print.
 fn run(command: Command) -> Text {
@@ -44,6 +59,11 @@ fn run(command: Command) -> Text {
       ""
     }
     :add(name, file, options) => client.add(socket, name, options.speakers, file.path())
+    :permit(speaker, Permit { recordings, uses }) =>
+      client.ask(socket, :permit(protocol.Permit { speaker, recordings, uses }))
+    :withdraw(speaker, Withdraw { recordings, uses }) =>
+      client.ask(socket, :withdraw(protocol.Withdraw { speaker, recordings, uses }))
+    :show(name) => client.ask(socket, :show(Named { name }))
     :list => client.ask(socket, :list)
   }
 }

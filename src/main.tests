@@ -1,5 +1,5 @@
-import server/scenarios { power_loss, run_command }
-import ./scene { ok, refused, start_daemon, with_daemon }
+import server/scenarios { power_loss, run_command, set_disk_fault, wait }
+import ./scene { ok, refused, share_recordings, start_daemon, with_daemon }
 
 test "a recording permits nothing at first, and outlasts a power cut" with scenarios {
   with_daemon(main, () => {
@@ -26,5 +26,51 @@ test "a second daemon leaves the first alone" with scenarios {
     expect run_command("serve --data data").exit_code == 3
     expect run_command("serve --data other").exit_code == 3
     expect ok("list") == ""
+  })
+}
+
+test "a recording permits what all of its speakers do, however their names are typed"
+    with scenarios {
+  with_daemon(main, () => {
+    _ = ok("add story story.wav --speaker Mere --speaker Hēmi")
+    expect ok("permit mere --recording story --use Teaching --use radio")
+      == "permits\tmere\tstory\tradio, teaching\n"
+    _ = ok("permit HE\u{304}MI --recording story --use teaching")
+    expect ok("show story") == """
+      name\tstory
+      permits\tteaching
+      speaker\tmere\tradio, teaching
+      speaker\thēmi\tteaching
+
+      """
+    expect run_command("permit Tama --recording story --use radio")
+      == refused("tama isn't a speaker in a recording named story")
+  })
+}
+
+test "a withdrawal says what the speaker still permits, and outlasts a power cut" with scenarios {
+  with_daemon(main, () => {
+    share_recordings()
+    expect ok("withdraw Mere --use teaching") == "permits\tmere\tstory\tresearch\n"
+    power_loss()
+    _ = start_daemon()
+    expect ok("list") == "story\toriginal\tresearch\nsong\toriginal\tradio, teaching\n"
+  })
+}
+
+test "on a full disk, a withdrawal holds at once, and is saved when there's room" with scenarios {
+  with_daemon(main, () => {
+    share_recordings()
+    expected = "story\toriginal\t(no uses)\nsong\toriginal\tradio, teaching\n"
+    set_disk_fault(each(:full, :error))
+    expect run_command("withdraw Mere").exit_code == 3
+    expect run_command("permit Hēmi --recording song --use research").exit_code == 3
+    expect ok("list") == expected
+
+    set_disk_fault(:ok)
+    wait(1m)
+    power_loss()
+    _ = start_daemon()
+    expect ok("list") == expected
   })
 }

@@ -16,8 +16,11 @@ pub type Names = List<Name> where it.size > 0, "is needed at least once"
 pub type Labels = List<Label> where it.size > 0, "is needed at least once"
 
 pub data Add { name: Name, speakers: Labels, size: Size }
+pub data Permit { speaker: Label, recordings: Names, uses: Labels }
+pub data Withdraw { speaker: Label, recordings: List<Name> = [], uses: List<Label> = [] }
+pub data Named { name: Name }
 
-pub type Request = add(Add) | list
+pub type Request = add(Add) | permit(Permit) | withdraw(Withdraw) | list | show(Named)
 
 pub Request is Json { tag = :member("request") }
 

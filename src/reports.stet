@@ -1,8 +1,25 @@
 // What staff are told about the ledger.
+import ./changes
+import ./consents { Grant, Withdrawal }
 import ./ledger { FileId, Ledger }
 
+pub type Topic =
+  | everything
+  | file(Text)
+  | wishes(speaker: Text, recordings: List<Text>)
+  | withdrawal(Withdrawal)
+
+pub fn write(ledger: Ledger, topic: Topic) -> Text {
+  match topic {
+    :everything => list(ledger)
+    :file(name) => show(ledger, changes.find(ledger, name))
+    :wishes(speaker, recordings) => wishes(ledger, speaker, recordings)
+    :withdrawal(withdrawal) => after_withdrawal(ledger, withdrawal)
+  }
+}
+
 // A line for each recording and output, with its name, its state and the uses that it permits.
-pub fn list(ledger: Ledger) -> Text {
+fn list(ledger: Ledger) -> Text {
   var report = ""
   for name, _ in ledger.originals {
     report.add("{name}\toriginal\t{permitted_uses(ledger, :recording(name))}\n")
@@ -11,10 +28,46 @@ pub fn list(ledger: Ledger) -> Text {
   report
 }
 
-fn permitted_uses(ledger: Ledger, file: FileId) -> Text {
-  describe_uses(ledger.consents.known_uses.filter(use => ledger.permits(file, use)).keys())
+fn show(ledger: Ledger, file: FileId) -> Text {
+  var report = "name\t{ledger.name_of(file)}\npermits\t{permitted_uses(ledger, file)}\n"
+  if file is :recording(name) {
+    for speaker in ledger.consents.speakers[name] {
+      report.add("speaker\t{speaker}\t{granted_uses(ledger, speaker, name)}\n")
+    }
+  }
+
+  report
 }
 
-fn describe_uses(uses: [Text]) -> Text {
+fn wishes(ledger: Ledger, speaker: Str, recordings: [Text]) -> Text {
+  recordings
+    .map(name => "permits\t{speaker}\t{name}\t{granted_uses(ledger, speaker, name)}\n")
+    .join("")
+}
+
+// This describes where the speaker's recordings stand, and not what just changed. So if an
+// acknowledgment is lost, asking again gives the same list.
+fn after_withdrawal(ledger: Ledger, withdrawal: Withdrawal) -> Text {
+  recordings = recordings_of(ledger, withdrawal)
+  wishes(ledger, withdrawal.speaker, recordings.keys())
+}
+
+fn recordings_of(ledger: Ledger, withdrawal: Withdrawal) -> Set<Text> {
+  if not withdrawal.recordings.is_empty() { return Set.of(withdrawal.recordings) }
+  Set.of(
+    ledger.originals.keys().filter(name => ledger.consents.speaks_in(withdrawal.speaker, name))
+  )
+}
+
+fn granted_uses(ledger: Ledger, speaker: Str, recording: Str) -> Text {
+  describe_uses(ledger, use => ledger.consents.grants.has(Grant { recording, speaker, use }))
+}
+
+fn permitted_uses(ledger: Ledger, file: FileId) -> Text {
+  describe_uses(ledger, use => ledger.permits(file, use))
+}
+
+fn describe_uses(ledger: Ledger, is_included: fn(Str) -> Bool) -> Text {
+  uses = ledger.consents.known_uses.keys().filter(use => is_included(use))
   if uses.is_empty() { "(no uses)" } else { uses.sorted().join(", ") }
 }

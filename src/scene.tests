@@ -32,3 +32,11 @@ pub fn ok(arguments: Str) -> Text {
 pub fn refused(reason: Str) -> CommandResult {
   CommandResult { exit_code: 1, stderr: "refused: {reason}\n" }
 }
+
+// Mere's story permits research and teaching, and Hēmi's song permits radio and teaching.
+pub fn share_recordings() {
+  _ = ok("add story story.wav --speaker Mere")
+  _ = ok("add song song.wav --speaker Hēmi")
+  _ = ok("permit Mere --recording story --use research --use teaching")
+  _ = ok("permit Hēmi --recording song --use radio --use teaching")
+}
