@@ -5,4 +5,4 @@ limits src/main.stet
   may listen on $CONSENT_SOCKET
   may connect to $CONSENT_SOCKET
   may read args
-  may edit $--data, $CONSENT_SOCKET
+  may edit $--data, $--out, $CONSENT_SOCKET

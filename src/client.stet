@@ -1,10 +1,11 @@
 // The staff's end of the socket. Each function returns the text to print.
 import error
 import file_details
+import io
 import net
 import system
 import ./names { Name }
-import ./protocol { Add, Labels, Reply, Request, Wire }
+import ./protocol { Add, Get, Labels, Reply, Request, Wire }
 
 pub data Refused { reason: Text }
 
@@ -29,6 +30,29 @@ pub fn add(socket: Path, name: Name, speakers: Labels, path: Path) -> Text {
   conclude(wire.receive<Reply>())
 }
 
+// The copy gets its name only once the daemon has released it.
+pub fn get(socket: Path, request: Get, out: Path) -> Text {
+  if io.stat_no_follow(out) is not none { fail io.error(out, :exists) }
+  var receipt = ""
+  io.save_with(out, write => { receipt = download(socket, :get(request), write) })
+  receipt
+}
+
+fn download(socket: Path, request: Request, write: fn([u8]) fails io.Error) -> Text {
+  var wire = open(socket, request)
+  reply = wire.receive<Reply>()
+  :sending(size) = reply else return conclude(reply)
+  last = {
+    wire.receive_bytes(size, write)
+    wire.confirm()
+    wire.receive<Reply>()
+  } catch error.Error(e) {
+    fail error.other("the copy was cut off, perhaps by a withdrawal, and wasn't kept: {e}")
+  }
+
+  conclude(last)
+}
+
 fn open(socket: Path, request: Request) -> Wire {
   wire = Wire.to_daemon(net.connect_at(socket))
   wire.send(request)
@@ -40,6 +64,6 @@ fn conclude(reply: Reply) -> Text {
     :done(text) => text
     :refused(reason) => fail Refused { reason }
     :failed(reason) => fail error.other(system.unquoted_line(reason))
-    :ready => fail error.other("the daemon answered out of turn")
+    :ready | :sending(_) => fail error.other("the daemon answered out of turn")
   }
 }

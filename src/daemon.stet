@@ -9,8 +9,10 @@ import ./consents { Withdrawal }
 import ./ledger { Content }
 import ./names
 import ./office { Books, Office }
-import ./protocol { Add, Permit, Reply, Request, Wire, Withdraw }
+import ./protocol { Add, Get, Permit, Reply, Request, Wire, Withdraw }
+import ./release
 import ./vault { Draft, Vault }
+import ./work
 
 // Serves until the task is canceled. Only this user may connect, and the members of `staff_group`.
 pub fn serve(data: Path, socket: Path, staff_group: Int?) {
@@ -41,27 +43,40 @@ fn keep_saving() {
 fn answer(vault: Vault, take client: net.Conn) {
   :known(peer) = Sockets.peer_credentials(client) else return
   var wire = Wire.to_client(client)
-  reply: Reply = Reply.done(handle(vault, edit wire, peer.user)) catch e {
-    match e {
+  handle(vault, edit wire, peer.user) catch e {
+    reply: Reply = match e {
       Refusal(refusal) => :refused(refusal.message())
       else => {
         Log.line("a request failed: {e}")
         :failed("{e}")
       }
     }
-  }
 
-  wire.send(reply) catch e { Log.line("a reply was lost: {e}") }
+    wire.send(reply) catch lost { Log.line("a reply was lost: {lost}") }
+  }
 }
 
-fn handle(vault: Vault, edit wire: Wire, user: Int) -> Text {
-  match wire.receive<Request>() {
+fn handle(vault: Vault, edit wire: Wire, user: Int) {
+  text = match wire.receive<Request>() {
     :add(request) => add(vault, edit wire, request, user)
     :permit(request) => permit(request, user)
     :withdraw(request) => withdraw(request, user)
+    :get(Get { name, use, recipient }) => {
+      return release.hand_out(
+        vault,
+        edit wire,
+        Office.find_made(name),
+        names.key(use),
+        recipient,
+        user,
+      )
+    }
+    :copies => Office.report(:copies)
     :list => Office.report(:everything)
     :show(file) => Office.report(:file(file.name))
   }
+
+  wire.send(Reply.done(text))
 }
 
 fn add(vault: Vault, edit wire: Wire, request: Add, user: Int) -> Text {
@@ -99,5 +114,6 @@ fn withdraw(request: Withdraw, user: Int) -> Text {
     fail error.other("the withdrawal is in force, but isn't saved yet, so repeat it: {e}")
   }
 
+  work.wait_for_stopped()
   Office.report(:withdrawal(withdrawal))
 }

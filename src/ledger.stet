@@ -102,6 +102,17 @@ pub fn Ledger.name_of(self, file: FileId) -> Text {
   }
 }
 
+// What's stored for the file. A job has nothing until it ends.
+pub fn Ledger.content_of(self, file: FileId) -> Content? {
+  match file {
+    :recording(name) => @originals[name]
+    :output(id) => match try @jobs[id].outcome {
+      :made(content) => content
+      :failed(_, errors) => errors
+    }
+  }
+}
+
 pub fn Ledger.is_pending(self, id: JobId) -> Bool {
   @jobs.get(id) is some(job) and job.is_pending()
 }

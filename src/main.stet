@@ -18,6 +18,8 @@ type Command =
   | add(name: Name, file: cli.File, Add)  // store an original recording
   | permit(speaker: Label, Permit)        // record a speaker's permission
   | withdraw(speaker: Label, Withdraw)    // take permission back, and list what that affects
+  | get(name: Name, Get)                  // hand out a copy
+  | copies                                // list the copies that were handed out
   | show(name: Name)                      // describe a recording or an output
   | list                                  // list the recordings and outputs
 
@@ -40,7 +42,18 @@ data Withdraw {
   uses: List<Label>,       // just this use, and not every use
 }
 
+data Get {
+  use: Label,     // what the copy is for
+  to: Label,      // who gets it
+  out: cli.File,  // where to save it, which mustn't exist yet
+}
+
 Command is cli.Cli
+
+Get is cli.Cli {
+  use as "--use USE", to as "--to RECIPIENT", out as "--out FILE"
+}
+
 Serve is cli.Cli { data as "--data FOLDER", staff_group as "--staff-group GID" }
 Add is cli.Cli { speakers as "--speaker NAME" }
 Permit is cli.Cli { recordings as "--recording NAME", uses as "--use USE" }
@@ -52,9 +65,7 @@ fn run(command: Command) -> Text {
     settings.path("CONSENT_SOCKET") else fail error.other("set CONSENT_SOCKET to the socket's path")
   match command {
     :serve(options) => {
-      _ = sockets.until_signal([:int, :term, :hup], 30s, () => {
-        daemon.serve(options.data.path(), socket, options.staff_group.map(id => Int(id)))
-      })
+      daemon.serve(options.data.path(), socket, options.staff_group.map(id => Int(id)))
 
       ""
     }
@@ -63,14 +74,15 @@ fn run(command: Command) -> Text {
       client.ask(socket, :permit(protocol.Permit { speaker, recordings, uses }))
     :withdraw(speaker, Withdraw { recordings, uses }) =>
       client.ask(socket, :withdraw(protocol.Withdraw { speaker, recordings, uses }))
+    :get(name, Get { use, to, out }) =>
+      client.get(socket, protocol.Get { name, use, recipient: to }, out.path())
+    :copies => client.ask(socket, :copies)
     :show(name) => client.ask(socket, :show(Named { name }))
     :list => client.ask(socket, :list)
   }
 }
 
-fn main() -> u8 {
-  system.private_file_modes()
-  command = cli.read<Command>("consent") catch e { return cli.report(e) }
+fn run_and_report(command: Command) -> u8 {
   io.write_stdout(run(command)) catch e {
     return match e {
       client.Refused(refused) => io.report(1, "refused: {system.unquoted_line(refused.reason)}")
@@ -79,4 +91,13 @@ fn main() -> u8 {
   }
 
   0
+}
+
+fn main() -> u8 {
+  system.private_file_modes()
+  command = cli.read<Command>("consent") catch e { return cli.report(e) }
+
+  // A signal cancels the work, so that no part of a file is left behind.
+  (exit_code, _) = sockets.until_signal([:int, :term, :hup], 30s, () => run_and_report(command))
+  exit_code
 }

@@ -2,9 +2,10 @@
 // task runs during one of its methods, so a change is checked, saved and applied in one step.
 import bytes { Bytes }
 import error
+import tasks
 import server/wal
 import ./changes { Change, Refusal }
-import ./ledger { Ledger }
+import ./ledger { Content, CopyId, FileId, Handout, Ledger }
 import ./reports
 
 // `user` is the Unix user who asked for the change.
@@ -12,9 +13,32 @@ data Entry { at: Moment, user: Int?, change: Change }
 
 Entry is Bytes { is_saved = true }
 
-pub shared port Office = Books { check, commit, catch_up, report }
+// Something that takes a while, and needs permission for all of that time.
+pub type Work = sending(CopyId)
 
-pub type Books { ledger: Ledger, journal: wal.BlockingLog, unsaved: Deque<List<u8>> = Deque() }
+// This is woken by each change to the ledger, and when some work ends.
+pub const changed = tasks.Notify.new()
+
+pub shared port Office = Books {
+  check,
+  commit,
+  catch_up,
+  report,
+  find_made,
+  hand_out,
+  begin,
+  finish,
+  allows,
+  is_underway,
+  stopping,
+}
+
+pub type Books {
+  ledger: Ledger,
+  journal: wal.BlockingLog,
+  unsaved: Deque<List<u8>> = Deque(),
+  underway: Set<Work> = Set(),
+}
 
 // Fails if another daemon has the folder.
 pub fn Books.open(folder: Path) -> Books {
@@ -37,14 +61,19 @@ pub fn Books.commit(edit self, change: Change, user: Int?) fails Refusal | error
   changes.check(@ledger, change)
   record = bytes.encode(Entry { at: Clock.now(), user, change })
   if change.only_restricts() {
-    changes.apply(edit @ledger, change)
+    @apply(change)
     @unsaved.push_back(record)
     @catch_up()
   } else {
     @catch_up()
     @journal.append(record)
-    changes.apply(edit @ledger, change)
+    @apply(change)
   }
+}
+
+fn Books.apply(edit self, change: Change) {
+  changes.apply(edit @ledger, change)
+  changed.wake_all()
 }
 
 // Saves the changes that the disk refused earlier.
@@ -58,4 +87,32 @@ pub fn Books.catch_up(edit self) fails error.Error {
 
 pub fn Books.report(self, topic: reports.Topic) -> Text fails Refusal {
   reports.write(@ledger, topic)
+}
+
+pub data Stored { file: FileId, content: Content }
+
+pub fn Books.find_made(self, name: Str) -> Stored fails Refusal {
+  file = changes.find_made(@ledger, name)
+  Stored { file, content: @ledger.content_of(file) else panic("what's made has content") }
+}
+
+pub fn Books.hand_out(edit self, handout: Handout) -> CopyId fails Refusal | error.Error {
+  id = @ledger.copies.size
+  @commit(:hand_out(handout), handout.user)
+  id
+}
+
+pub fn Books.allows(self, work: Work) -> Bool {
+  match work {
+    :sending(id) => not @ledger.copies[id].is_recalled
+  }
+}
+
+pub fn Books.begin(edit self, work: Work) { @underway.add(work) }
+pub fn Books.is_underway(self, work: Work) -> Bool { @underway.has(work) }
+pub fn Books.stopping(self) -> List<Work> { @underway.keys().filter(work => not @allows(work)) }
+
+pub fn Books.finish(edit self, work: Work) {
+  @underway.swap_remove(work)
+  changed.wake_all()
 }

@@ -18,14 +18,23 @@ pub type Labels = List<Label> where it.size > 0, "is needed at least once"
 pub data Add { name: Name, speakers: Labels, size: Size }
 pub data Permit { speaker: Label, recordings: Names, uses: Labels }
 pub data Withdraw { speaker: Label, recordings: List<Name> = [], uses: List<Label> = [] }
+pub data Get { name: Name, use: Label, recipient: Label }
 pub data Named { name: Name }
 
-pub type Request = add(Add) | permit(Permit) | withdraw(Withdraw) | list | show(Named)
+pub type Request =
+  | add(Add)
+  | permit(Permit)
+  | withdraw(Withdraw)
+  | get(Get)
+  | copies
+  | list
+  | show(Named)
 
 pub Request is Json { tag = :member("request") }
 
-// `ready` asks for a file's bytes. The others end the conversation.
-pub type Reply = ready | done(Text) | refused(Text) | failed(Text)
+// `ready` asks for a file's bytes, and `sending` comes before them. Either way, the client then
+// confirms that they were whole. The other replies end the conversation.
+pub type Reply = ready | sending(Size) | done(Text) | refused(Text) | failed(Text)
 
 pub Reply is Json
 

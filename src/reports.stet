@@ -1,10 +1,11 @@
 // What staff are told about the ledger.
 import ./changes
 import ./consents { Grant, Withdrawal }
-import ./ledger { FileId, Ledger }
+import ./ledger { FileId, HandedOut, Handout, Ledger }
 
 pub type Topic =
   | everything
+  | copies
   | file(Text)
   | wishes(speaker: Text, recordings: List<Text>)
   | withdrawal(Withdrawal)
@@ -12,6 +13,7 @@ pub type Topic =
 pub fn write(ledger: Ledger, topic: Topic) -> Text {
   match topic {
     :everything => list(ledger)
+    :copies => copies(ledger, _ => true)
     :file(name) => show(ledger, changes.find(ledger, name))
     :wishes(speaker, recordings) => wishes(ledger, speaker, recordings)
     :withdrawal(withdrawal) => after_withdrawal(ledger, withdrawal)
@@ -49,7 +51,30 @@ fn wishes(ledger: Ledger, speaker: Str, recordings: [Text]) -> Text {
 // acknowledgment is lost, asking again gives the same list.
 fn after_withdrawal(ledger: Ledger, withdrawal: Withdrawal) -> Text {
   recordings = recordings_of(ledger, withdrawal)
-  wishes(ledger, withdrawal.speaker, recordings.keys())
+  var report = wishes(ledger, withdrawal.speaker, recordings.keys())
+  report
+    + copies(ledger, each => each.is_recalled and comes_from(ledger, each.handout.file, recordings))
+}
+
+fn comes_from(ledger: Ledger, file: FileId, recordings: Set<Text>) -> Bool {
+  match file {
+    :recording(name) => recordings.has(name)
+    :output(id) => ledger.jobs[id].recordings.any(name => recordings.has(name))
+  }
+}
+
+fn copies(ledger: Ledger, is_included: fn(HandedOut) -> Bool) -> Text {
+  var report = ""
+  for id, each in ledger.copies {
+    if not is_included(each) { continue }
+    Handout { file, use, recipient, user, at } = each.handout
+    state = if each.is_recalled { "recall" } else { "permitted" }
+    report.add(
+      "{state}\tcopy {id + 1}\t{ledger.name_of(file)}\t{use}\t{recipient}\t{at}\tuser {user}\n"
+    )
+  }
+
+  report
 }
 
 fn recordings_of(ledger: Ledger, withdrawal: Withdrawal) -> Set<Text> {

@@ -3,12 +3,13 @@
 //     originals/SHA256   a recording, which is written once and then only read
 //     scratch/           work in progress, which doesn't outlast the daemon
 import codec
+import error
 import file_details
 import io
 import sha256 { Sha256 }
 import system
 import tasks
-import ./ledger { Content }
+import ./ledger { Content, FileId }
 
 pub type Vault { top: Path }
 
@@ -59,9 +60,37 @@ fn content_of(hash: Sha256) -> Content {
 
 // If the same bytes were added before, the two recordings share the file that's already there.
 pub fn Vault.keep_original(self, draft: Draft) {
-  original: Path = "{@top}/originals/{draft.content.sha256}"
+  original = @original(draft.content)
   file_details.chmod(draft.path, 0o400)
   io.rename_new(draft.path, original) catch io.Error { reason: :exists, .. } {
+    check_content(io.open(original), draft.content)
     io.sync_parent(original)
   }
+}
+
+fn Vault.original(self, content: Content) -> Path { "{@top}/originals/{content.sha256}" }
+
+// Opens a stored file for reading, and fails unless it has the bytes that it was stored with.
+pub fn Vault.open_checked(self, file: FileId, content: Content) -> io.File {
+  opened = io.open(match file {
+    :recording(_) => @original(content)
+    :output(id) => "{@top}/derived/{id}"
+  })
+
+  check_content(opened, content)
+  opened
+}
+
+fn check_content(file: io.File, expected: Content) {
+  var hash = Sha256.new()
+  read_in_turns(file, piece => hash.add(piece))
+  if content_of(hash) != expected { fail error.other("{file.name} is damaged") }
+}
+
+// Lets other tasks run between pieces, so that a long recording doesn't hold up a withdrawal.
+pub fn read_in_turns<E>(file: io.File, add: fn([u8]) fails E | io.Error) {
+  file.read_with(piece => {
+    if not tasks.yield_now() { fail file.error(:canceled) }
+    add(piece)
+  })
 }

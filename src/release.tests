@@ -1,0 +1,78 @@
+import codec
+import net
+import sha256
+import server/scenarios { main_host, read_file, run_command, write_file }
+import ./main
+import ./protocol
+import ./scene { ok, refused, share_recordings, with_daemon }
+
+test "a copy is handed out only for a permitted use, and a withdrawal lists it" with scenarios {
+  with_daemon(main.main, () => {
+    share_recordings()
+    expect run_command("get story --use radio --to Kura --out a")
+      == refused("story isn't permitted for radio")
+    expect read_file("a") is none and ok("copies") == ""
+
+    expect ok("get story --use teaching --to Kura --out a") == "handed out as copy 1\n"
+    expect read_file("a") == "he kōrero\n"
+    _ = ok("get story --use research --to Wānanga --out b")
+    _ = ok("get song --use teaching --to Kura --out c")
+
+    report = ok("withdraw Mere --use teaching")
+    expect report.lines().size == 2
+    expect report.lines()[1].starts_with("recall\tcopy 1\tstory\tteaching\tKura\t2027-03-01T")
+    expect ok("withdraw Mere --use teaching") == report
+    expect ok("copies").lines().map(line => line.cut('\t').0).join(" ")
+      == "recall permitted permitted"
+    expect run_command("get story --use teaching --to Kura --out d").exit_code == 1
+  })
+}
+
+test "a copy never replaces a file" with scenarios {
+  with_daemon(main.main, () => {
+    share_recordings()
+    expect run_command("get story --use teaching --to Kura --out song.wav").exit_code == 3
+    expect read_file("song.wav") == "he waiata\n" and ok("copies") == ""
+  })
+}
+
+test "a damaged recording isn't handed out" with scenarios {
+  with_daemon(main.main, () => {
+    share_recordings()
+    write_file("data/originals/{codec.hex(sha256.sha256("he waiata\n"))}", "he waiatA\n")
+    expect run_command("get song --use radio --to Kura --out a").stderr.contains("is damaged")
+    expect read_file("a") is none and ok("copies") == ""
+  })
+}
+
+fn finish_download(edit wire: Wire, size: Size) -> Reply {
+  wire.receive_bytes(size, _ => {})
+  wire.confirm()
+  wire.receive<Reply>()
+}
+
+test "a withdrawal cuts off a slow client, however much it has been sent" with scenarios {
+  with_daemon(main.main, () => {
+    write_file("long.wav", "a".repeat(each(10, 1 << 20)))
+    _ = ok("add long long.wav --speaker Mere")
+    _ = ok("permit Mere --recording long --use teaching")
+    main_host()
+      .run_function(
+        () => {
+          var wire = Wire.to_daemon(net.connect_at("socket"))
+          wire.send(protocol.Request.get(protocol.Get {
+            name: "long",
+            use: "teaching",
+            recipient: "Kura",
+          }))
+
+          :sending(size) = wire.receive<Reply>() else panic("it's permitted")
+
+          expect ok("withdraw Mere").contains("recall\tcopy 1\tlong")
+          expect finish_download(edit wire, size) fails _
+        } catch e {
+          panic("{e}")
+        }
+      )
+  })
+}
