@@ -6,21 +6,25 @@ import net
 import tasks
 import ./changes { Permission, Refusal }
 import ./consents { Withdrawal }
-import ./ledger { Content }
+import ./ledger { Content, Order }
 import ./names
 import ./office { Books, Office }
-import ./protocol { Add, Get, Permit, Reply, Request, Wire, Withdraw }
+import ./protocol { Add, Get, Permit, Reply, Request, Run, Wire, Withdraw }
 import ./release
+import ./runner
 import ./vault { Draft, Vault }
 import ./work
 
-// Serves until the task is canceled. Only this user may connect, and the members of `staff_group`.
-pub fn serve(data: Path, socket: Path, staff_group: Int?) {
+// Only this user may connect, and the members of `staff_group`.
+pub data Options { staff_group: Int?, max_running: Size }
+
+// Serves until the task is canceled.
+pub fn serve(data: Path, socket: Path, options: Options) {
   io.make_private_folders(data)
   with Office = Books.open(data) {
     vault = Vault.open(data)
     listener = net.listen_at(socket)
-    if staff_group is some(group) {
+    if options.staff_group is some(group) {
       file_details.chown(socket, none, group)
       file_details.chmod(socket, 0o660)
     }
@@ -28,6 +32,7 @@ pub fn serve(data: Path, socket: Path, staff_group: Int?) {
     Log.line("listening on {socket.display()}")
     _ = tasks.all(
       () => tasks.workers(() => listener.next_client(), client => answer(vault, client)),
+      () => runner.run_jobs(vault, options.max_running),
       keep_saving,
     )
   }
@@ -61,6 +66,7 @@ fn handle(vault: Vault, edit wire: Wire, user: Int) {
     :add(request) => add(vault, edit wire, request, user)
     :permit(request) => permit(request, user)
     :withdraw(request) => withdraw(request, user)
+    :run(request) => submit(request, user)
     :get(Get { name, use, recipient }) => {
       return release.hand_out(
         vault,
@@ -116,4 +122,11 @@ fn withdraw(request: Withdraw, user: Int) -> Text {
 
   work.wait_for_stopped()
   Office.report(:withdrawal(withdrawal))
+}
+
+fn submit(request: Run, user: Int) -> Text {
+  Run { name, command, .. } = request
+  inputs = request.inputs.map(input => Text(input))
+  Office.commit(:submit(Order { name, use: names.key(request.use), inputs, command }), user)
+  "queued {name}\n"
 }

@@ -10,7 +10,8 @@ import system
 import ./client
 import ./daemon
 import ./names { Label, Name }
-import ./protocol { Labels, Named, Names }
+import ./protocol { Labels, Named, Names, Words }
+import ./sandbox
 
 // Processes recordings for the uses that their speakers permit.
 type Command =
@@ -18,15 +19,20 @@ type Command =
   | add(name: Name, file: cli.File, Add)  // store an original recording
   | permit(speaker: Label, Permit)        // record a speaker's permission
   | withdraw(speaker: Label, Withdraw)    // take permission back, and list what that affects
+  | run(name: Name, command: Words, Run)  // queue a command, and keep what it prints as NAME
   | get(name: Name, Get)                  // hand out a copy
   | copies                                // list the copies that were handed out
   | show(name: Name)                      // describe a recording or an output
   | list                                  // list the recordings and outputs
+  | confine(command: Words)               // for the daemon's own use: run a command in the sandbox
 
 data Serve {
-  data: cli.File,     // the folder for the recordings and the ledger
-  staff_group: u32?,  // let this group use the socket too
+  data: cli.File,      // the folder for the recordings and the ledger
+  staff_group: u32?,   // let this group use the socket too
+  jobs: JobCount = 2,  // how many jobs to run at once
 }
+
+type JobCount = Int where 1 <= it <= Size.largest()
 
 data Add {
   speakers: Labels,  // someone whose permission it needs (repeat for each)
@@ -42,6 +48,11 @@ data Withdraw {
   uses: List<Label>,       // just this use, and not every use
 }
 
+data Run {
+  use: Label,     // what the output is for
+  inputs: Names,  // a recording or an output that the command reads (repeat for each)
+}
+
 data Get {
   use: Label,     // what the copy is for
   to: Label,      // who gets it
@@ -49,36 +60,46 @@ data Get {
 }
 
 Command is cli.Cli
+Serve is cli.Cli { data as "--data FOLDER", staff_group as "--staff-group GID" }
+Add is cli.Cli { speakers as "--speaker NAME" }
+Permit is cli.Cli { recordings as "--recording NAME", uses as "--use USE" }
+Withdraw is cli.Cli { recordings as "--recording NAME", uses as "--use USE" }
+Run is cli.Cli { use as "--use USE", inputs as "--input NAME" }
 
 Get is cli.Cli {
   use as "--use USE", to as "--to RECIPIENT", out as "--out FILE"
 }
 
-Serve is cli.Cli { data as "--data FOLDER", staff_group as "--staff-group GID" }
-Add is cli.Cli { speakers as "--speaker NAME" }
-Permit is cli.Cli { recordings as "--recording NAME", uses as "--use USE" }
-Withdraw is cli.Cli { recordings as "--recording NAME", uses as "--use USE" }
+fn socket() -> Path {
+  settings.path("CONSENT_SOCKET") else fail error.other("set CONSENT_SOCKET to the socket's path")
+}
 
 // Returns the text to print.
 fn run(command: Command) -> Text {
-  socket =
-    settings.path("CONSENT_SOCKET") else fail error.other("set CONSENT_SOCKET to the socket's path")
   match command {
     :serve(options) => {
-      daemon.serve(options.data.path(), socket, options.staff_group.map(id => Int(id)))
+      staff_group = options.staff_group.map(id => Int(id))
+      daemon.serve(options.data.path(), socket(), daemon.Options {
+        staff_group,
+        max_running: options.jobs,
+      })
 
       ""
     }
-    :add(name, file, options) => client.add(socket, name, options.speakers, file.path())
+    :add(name, file, options) => client.add(socket(), name, options.speakers, file.path())
     :permit(speaker, Permit { recordings, uses }) =>
-      client.ask(socket, :permit(protocol.Permit { speaker, recordings, uses }))
+      client.ask(socket(), :permit(protocol.Permit { speaker, recordings, uses }))
     :withdraw(speaker, Withdraw { recordings, uses }) =>
-      client.ask(socket, :withdraw(protocol.Withdraw { speaker, recordings, uses }))
+      client.ask(socket(), :withdraw(protocol.Withdraw { speaker, recordings, uses }))
+    :run(name, words, Run { use, inputs }) =>
+      client.ask(socket(), :run(protocol.Run { name, use, inputs, command: words }))
     :get(name, Get { use, to, out }) =>
-      client.get(socket, protocol.Get { name, use, recipient: to }, out.path())
-    :copies => client.ask(socket, :copies)
-    :show(name) => client.ask(socket, :show(Named { name }))
-    :list => client.ask(socket, :list)
+      client.get(socket(), protocol.Get { name, use, recipient: to }, out.path())
+    :copies => client.ask(socket(), :copies)
+    :show(name) => client.ask(socket(), :show(Named { name }))
+    :list => client.ask(socket(), :list)
+    :confine(words) =>
+      fail error.other("can't run {words[0]} in the sandbox: {sandbox.enter(words)}")
   }
 }
 

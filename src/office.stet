@@ -5,7 +5,7 @@ import error
 import tasks
 import server/wal
 import ./changes { Change, Refusal }
-import ./ledger { Content, CopyId, FileId, Handout, Ledger }
+import ./ledger { Content, CopyId, FileId, Handout, JobId, Ledger }
 import ./reports
 
 // `user` is the Unix user who asked for the change.
@@ -14,7 +14,7 @@ data Entry { at: Moment, user: Int?, change: Change }
 Entry is Bytes { is_saved = true }
 
 // Something that takes a while, and needs permission for all of that time.
-pub type Work = sending(CopyId)
+pub type Work = running(JobId) | sending(CopyId)
 
 // This is woken by each change to the ledger, and when some work ends.
 pub const changed = tasks.Notify.new()
@@ -26,6 +26,7 @@ pub shared port Office = Books {
   report,
   find_made,
   hand_out,
+  next_job,
   begin,
   finish,
   allows,
@@ -38,6 +39,8 @@ pub type Books {
   journal: wal.BlockingLog,
   unsaved: Deque<List<u8>> = Deque(),
   underway: Set<Work> = Set(),
+  // Each job before this one has been given to the runner, or doesn't need to be.
+  unassigned_from: JobId = 0,
 }
 
 // Fails if another daemon has the folder.
@@ -92,7 +95,10 @@ pub fn Books.report(self, topic: reports.Topic) -> Text fails Refusal {
 pub data Stored { file: FileId, content: Content }
 
 pub fn Books.find_made(self, name: Str) -> Stored fails Refusal {
-  file = changes.find_made(@ledger, name)
+  @stored(changes.find_made(@ledger, name))
+}
+
+fn Books.stored(self, file: FileId) -> Stored {
   Stored { file, content: @ledger.content_of(file) else panic("what's made has content") }
 }
 
@@ -102,8 +108,25 @@ pub fn Books.hand_out(edit self, handout: Handout) -> CopyId fails Refusal | err
   id
 }
 
+// `inputs` has each file under the name that the command knows it by.
+pub data Assignment { id: JobId, command: List<Text>, inputs: Map<Text, Stored> }
+
+pub fn Books.next_job(edit self) -> Assignment? {
+  while @ledger.jobs.get(@unassigned_from) is some(job) {
+    id = @unassigned_from
+    @unassigned_from += 1
+    if job.is_pending() {
+      inputs = Map.of(job.sources, source => (@ledger.name_of(source), @stored(source)))
+      return Assignment { id, command: job.order.command, inputs }
+    }
+  }
+
+  none
+}
+
 pub fn Books.allows(self, work: Work) -> Bool {
   match work {
+    :running(id) => @ledger.is_pending(id)
     :sending(id) => not @ledger.copies[id].is_recalled
   }
 }

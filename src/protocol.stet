@@ -15,16 +15,20 @@ const client_patience = 10m
 pub type Names = List<Name> where it.size > 0, "is needed at least once"
 pub type Labels = List<Label> where it.size > 0, "is needed at least once"
 
+pub type Words = List<Text> where it.size > 0, "is needed"
+
 pub data Add { name: Name, speakers: Labels, size: Size }
 pub data Permit { speaker: Label, recordings: Names, uses: Labels }
 pub data Withdraw { speaker: Label, recordings: List<Name> = [], uses: List<Label> = [] }
 pub data Get { name: Name, use: Label, recipient: Label }
+pub data Run { name: Name, use: Label, inputs: Names, command: Words }
 pub data Named { name: Name }
 
 pub type Request =
   | add(Add)
   | permit(Permit)
   | withdraw(Withdraw)
+  | run(Run)
   | get(Get)
   | copies
   | list

@@ -1,7 +1,8 @@
 // What staff are told about the ledger.
+import json
 import ./changes
 import ./consents { Grant, Withdrawal }
-import ./ledger { FileId, HandedOut, Handout, Ledger }
+import ./ledger { FileId, HandedOut, Handout, Job, Ledger }
 
 pub type Topic =
   | everything
@@ -27,14 +28,34 @@ fn list(ledger: Ledger) -> Text {
     report.add("{name}\toriginal\t{permitted_uses(ledger, :recording(name))}\n")
   }
 
+  for name, id in ledger.job_ids {
+    if ledger.originals.has(name) { continue }  // The job made nothing, and gave its name up.
+    report.add("{name}\t{state_of(ledger.jobs[id])}\t{permitted_uses(ledger, :output(id))}\n")
+  }
+
   report
+}
+
+fn state_of(job: Job) -> Str {
+  match job.outcome {
+    none => if job.is_withdrawn { "stopped" } else { "pending" }
+    some(:made(_)) => if job.is_withdrawn { "set aside" } else { "ready" }
+    some(:failed(_, _)) => "failed"
+  }
 }
 
 fn show(ledger: Ledger, file: FileId) -> Text {
   var report = "name\t{ledger.name_of(file)}\npermits\t{permitted_uses(ledger, file)}\n"
-  if file is :recording(name) {
-    for speaker in ledger.consents.speakers[name] {
+  match file {
+    :recording(name) => for speaker in ledger.consents.speakers[name] {
       report.add("speaker\t{speaker}\t{granted_uses(ledger, speaker, name)}\n")
+    }
+    :output(id) => {
+      job = ledger.jobs[id]
+      report.add("job\t{id}\t{state_of(job)}\nmade for\t{job.order.use}\n")
+      report.add("command\t{json.encode(job.order.command)}\n")
+      for input in job.order.inputs { report.add("input\t{input}\n") }
+      for recording in job.recordings { report.add("recording\t{recording}\n") }
     }
   }
 

@@ -1,7 +1,23 @@
 // Helpers for the tests that run the real daemon and client on a simulated machine.
+import io
+import tasks
 import server/scenarios { CommandResult, HostProcess, becomes_true, run_command, start_command }
 
 const recordings: [(Str, [u8])] = [("story.wav", "he kōrero\n"), ("song.wav", "he waiata\n")]
+
+// Stands in for a confined command. `cat NAME...` takes a second to print its inputs, and
+// `broken NAME` prints its input as an error.
+fn fake_command() -> u8 {
+  words = Env.args().map(word => "{word}")
+  ["confine", "--", program, ..] = words.map(word => word[..]) else panic("it's run by confine")
+  for name in words[3..] {
+    text = io.read_text("./{name}") catch e { return io.report(1, "{e}") }
+    if program == "broken" { return io.report(7, "can't parse {text.trim()}") }
+    io.write_stdout(text) catch _ { return 1 }
+  }
+
+  if tasks.sleep(1s) is :woke { 0 } else { 1 }
+}
 
 pub fn with_daemon(main: concurrent fn() -> u8, steps: fn()) {
   scenarios.run(
@@ -9,6 +25,7 @@ pub fn with_daemon(main: concurrent fn() -> u8, steps: fn()) {
     autostart: false,
     settings: ["CONSENT_SOCKET=socket"],
     files: recordings,
+    other_programs: _ => fake_command(),
     () => {
       _ = start_daemon()
       steps()

@@ -1,6 +1,7 @@
 // The files in the data folder:
 //
 //     originals/SHA256   a recording, which is written once and then only read
+//     derived/JOB        what a job made
 //     scratch/           work in progress, which doesn't outlast the daemon
 import codec
 import error
@@ -9,7 +10,7 @@ import io
 import sha256 { Sha256 }
 import system
 import tasks
-import ./ledger { Content, FileId }
+import ./ledger { Content, FileId, JobId }
 
 pub type Vault { top: Path }
 
@@ -18,11 +19,12 @@ pub fn Vault.open(top: Path) -> Vault {
   io.remove_tree("{top}/scratch")
   io.make_private_folders("{top}/scratch")
   io.make_private_folders("{top}/originals")
+  io.make_private_folders("{top}/derived")
   Vault { top }
 }
 
 // Gives `work` an empty private folder, and removes it afterward.
-pub fn Vault.with_scratch<R: Owned, E>(self, work: fn(Path) -> R fails E) -> R {
+pub fn Vault.with_scratch<R: Owned, E>(self, work: fn(Path) -> R fails E | io.Error) -> R {
   folder: Path = "{@top}/scratch/{codec.hex(Random.bytes(16))}"
   io.make_private_folders(folder, durable: false)
   result = work(folder) catch e {
@@ -68,13 +70,16 @@ pub fn Vault.keep_original(self, draft: Draft) {
   }
 }
 
+pub fn Vault.keep_output(self, id: JobId, draft: Draft) { io.rename(draft.path, @derived(id)) }
+
+fn Vault.derived(self, id: JobId) -> Path { "{@top}/derived/{id}" }
 fn Vault.original(self, content: Content) -> Path { "{@top}/originals/{content.sha256}" }
 
 // Opens a stored file for reading, and fails unless it has the bytes that it was stored with.
 pub fn Vault.open_checked(self, file: FileId, content: Content) -> io.File {
   opened = io.open(match file {
     :recording(_) => @original(content)
-    :output(id) => "{@top}/derived/{id}"
+    :output(id) => @derived(id)
   })
 
   check_content(opened, content)

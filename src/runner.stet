@@ -1,0 +1,54 @@
+// Runs the pending jobs, in the order that they were submitted.
+import io
+import tasks
+import ./changes { Refusal }
+import ./ledger { JobId, Outcome }
+import ./office { Assignment, Office }
+import ./sandbox
+import ./vault { Draft, Vault }
+import ./work
+
+// A job that's running when the task is canceled stays pending, so the next start runs it again.
+pub fn run_jobs(store: Vault, max_running: Size) {
+  tasks.workers(
+    max_tasks: max_running,
+    () => office.changed.wait_for_item(() => Office.next_job()),
+    job => work.while_allowed(:running(job.id), () => run_job(store, job)),
+  )
+}
+
+fn run_job(store: Vault, job: Assignment) {
+  store.with_scratch(scratch => {
+    outcome = make_output(store, job, scratch)
+
+    // The office refuses this if a withdrawal came first, however narrowly.
+    Office.commit(:end_job(job.id, outcome), none)
+  }) catch e {
+    if tasks.is_canceled() or e is Refusal(_) { return }
+    Office.commit(:end_job(job.id, :failed("{e}", none)), none) catch unsaved {
+      Log.line("job {job.id} failed: {e}, and then: {unsaved}")
+    }
+  }
+}
+
+fn make_output(store: Vault, job: Assignment, scratch: Path) -> Outcome {
+  folder: Path = "{scratch}/inputs"
+  io.make_private_folders(folder, durable: false)
+  for name, input in job.inputs {
+    file = store.open_checked(input.file, input.content)
+    io.save_with("{folder}/{name}", durable: false, add => vault.read_in_turns(file, add))
+  }
+
+  output = Draft.write(
+    scratch,
+    add => sandbox.run(job.command, folder, add),
+  ) catch sandbox.Failed(e) {
+    if tasks.is_canceled() { fail e }
+    errors = Draft.write(scratch, add => add(e.errors))
+    store.keep_output(job.id, errors)
+    return :failed(e.reason, errors.content)
+  }
+
+  store.keep_output(job.id, output)
+  :made(output.content)
+}
