@@ -23,6 +23,7 @@ pub fn serve(data: Path, socket: Path, options: Options) {
   io.make_private_folders(data)
   with Office = Books.open(data) {
     vault = Vault.open(data)
+    vault.set_aside(id => Office.is_withdrawn(id))
     listener = net.listen_at(socket)
     if options.staff_group is some(group) {
       file_details.chown(socket, none, group)
@@ -65,7 +66,7 @@ fn handle(vault: Vault, edit wire: Wire, user: Int) {
   text = match wire.receive<Request>() {
     :add(request) => add(vault, edit wire, request, user)
     :permit(request) => permit(request, user)
-    :withdraw(request) => withdraw(request, user)
+    :withdraw(request) => withdraw(vault, request, user)
     :run(request) => submit(request, user)
     :get(Get { name, use, recipient }) => {
       return release.hand_out(
@@ -109,7 +110,7 @@ fn permit(request: Permit, user: Int) -> Text {
   Office.report(:wishes(speaker, recordings))
 }
 
-fn withdraw(request: Withdraw, user: Int) -> Text {
+fn withdraw(vault: Vault, request: Withdraw, user: Int) -> Text {
   withdrawal = Withdrawal {
     speaker: names.key(request.speaker),
     recordings: request.recordings.map(name => Text(name)),
@@ -121,6 +122,12 @@ fn withdraw(request: Withdraw, user: Int) -> Text {
   }
 
   work.wait_for_stopped()
+  vault.set_aside(id => Office.is_withdrawn(id)) catch e {
+    fail error.other(
+      "the withdrawal is in force, but its files aren't set aside yet, so repeat it: {e}"
+    )
+  }
+
   Office.report(:withdrawal(withdrawal))
 }
 

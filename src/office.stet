@@ -27,6 +27,7 @@ pub shared port Office = Books {
   find_made,
   hand_out,
   next_job,
+  is_withdrawn,
   begin,
   finish,
   allows,
@@ -122,6 +123,10 @@ pub fn Books.next_job(edit self) -> Assignment? {
   }
 
   none
+}
+
+pub fn Books.is_withdrawn(self, id: JobId) -> Bool {
+  @ledger.jobs.get(id) is some(job) and job.is_withdrawn
 }
 
 pub fn Books.allows(self, work: Work) -> Bool {

@@ -40,7 +40,11 @@ fn state_of(job: Job) -> Str {
   match job.outcome {
     none => if job.is_withdrawn { "stopped" } else { "pending" }
     some(:made(_)) => if job.is_withdrawn { "set aside" } else { "ready" }
-    some(:failed(_, _)) => "failed"
+    some(:failed(_, errors)) => if job.is_withdrawn and errors is not none {
+      "set aside"
+    } else {
+      "failed"
+    }
   }
 }
 
@@ -73,6 +77,12 @@ fn wishes(ledger: Ledger, speaker: Str, recordings: [Text]) -> Text {
 fn after_withdrawal(ledger: Ledger, withdrawal: Withdrawal) -> Text {
   recordings = recordings_of(ledger, withdrawal)
   var report = wishes(ledger, withdrawal.speaker, recordings.keys())
+  for id, job in ledger.jobs {
+    if job.is_withdrawn and comes_from(ledger, :output(id), recordings) {
+      report.add("{state_of(job)}\tjob {id}\t{job.order.name}\n")
+    }
+  }
+
   report
     + copies(ledger, each => each.is_recalled and comes_from(ledger, each.handout.file, recordings))
 }

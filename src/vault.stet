@@ -2,6 +2,7 @@
 //
 //     originals/SHA256   a recording, which is written once and then only read
 //     derived/JOB        what a job made
+//     set-aside/JOB      the same, once its permission has been withdrawn
 //     scratch/           work in progress, which doesn't outlast the daemon
 import codec
 import error
@@ -20,6 +21,7 @@ pub fn Vault.open(top: Path) -> Vault {
   io.make_private_folders("{top}/scratch")
   io.make_private_folders("{top}/originals")
   io.make_private_folders("{top}/derived")
+  io.make_private_folders("{top}/set-aside")
   Vault { top }
 }
 
@@ -71,6 +73,26 @@ pub fn Vault.keep_original(self, draft: Draft) {
 }
 
 pub fn Vault.keep_output(self, id: JobId, draft: Draft) { io.rename(draft.path, @derived(id)) }
+
+// Moves every withdrawn job's file out of derived/, so it also finishes an interrupted call's work.
+pub fn Vault.set_aside(self, is_withdrawn: fn(JobId) -> Bool) {
+  for name in io.list_names("{@top}/derived") {
+    id = Size.of(name.to_int() else continue) else continue
+    if not is_withdrawn(id) { continue }
+
+    // Another withdrawal may have just moved it.
+    io.rename(
+      @derived(id),
+      "{@top}/set-aside/{id}",
+      durable: false,
+    ) catch io.Error { reason: :missing, .. } {
+      if io.exists(@derived(id)) { fail io.error("{@top}/set-aside", :missing) }
+    }
+  }
+
+  io.sync("{@top}/set-aside")
+  io.sync("{@top}/derived")
+}
 
 fn Vault.derived(self, id: JobId) -> Path { "{@top}/derived/{id}" }
 fn Vault.original(self, content: Content) -> Path { "{@top}/originals/{content.sha256}" }
