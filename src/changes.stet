@@ -1,6 +1,6 @@
 // Everything that can happen to the ledger, and the reasons for refusing it.
 import ./consents { Grant, Withdrawal }
-import ./ledger { Content, FileId, Handout, JobId, Ledger, Order, Outcome }
+import ./ledger { Content, FileId, Handout, Job, JobId, Ledger, Order, Outcome }
 
 // One speaker's yes to each of these uses of each of these recordings.
 pub data Permission { speaker: Text, recordings: List<Text>, uses: List<Text> }
@@ -19,8 +19,11 @@ pub fn Change.only_restricts(self) -> Bool { self is :withdraw(_) | :end_job(_, 
 pub type Refusal =
   | name_taken(Text)
   | no_such_file(Text)
+  | not_a_job(Text)
   | no_inputs
   | not_made(Text)
+  | job_failed(name: Text, reason: Text)
+  | no_errors(Text)
   | withdrawn(Text)
   | not_pending
   | unknown_speaker(Text)
@@ -32,8 +35,11 @@ pub fn Refusal.message(self) -> Text {
   match self {
     :name_taken(name) => "the name {name} is taken"
     :no_such_file(name) => "nothing is named {name}"
+    :not_a_job(name) => "{name} is a recording, and not a job"
     :no_inputs => "a job needs at least one input"
     :not_made(name) => "{name} hasn't been made"
+    :job_failed(name, reason) => "{name} failed: {reason}"
+    :no_errors(name) => "{name} isn't a job whose command failed"
     :withdrawn(name) => "permission for {name} was withdrawn"
     :not_pending => "that job has already ended"
     :unknown_speaker(speaker) => "no recording has a speaker named {speaker}"
@@ -84,8 +90,26 @@ pub fn find(ledger: Ledger, name: Str) -> FileId {
 // Finds a recording, or the output of a job that succeeded.
 pub fn find_made(ledger: Ledger, name: Str) -> FileId {
   file = find(ledger, name)
-  if file is :output(id) and not ledger.jobs[id].has_succeeded() { fail Refusal.not_made(name) }
+  if file is :output(id) { check_made(ledger.jobs[id]) }
   file
+}
+
+pub fn check_made(job: Job) {
+  if job.is_withdrawn { fail Refusal.withdrawn(job.order.name) }
+  outcome = job.outcome else fail Refusal.not_made(job.order.name)
+  if outcome is :failed(reason, _) { fail Refusal.job_failed(job.order.name, reason) }
+}
+
+// Finds the errors that a failed command printed.
+pub fn find_errors(ledger: Ledger, name: Str) -> FileId {
+  file = find(ledger, name)
+  if file is :output(id) and ledger.jobs[id].outcome is some(:failed(_, some(_))) { return file }
+  fail Refusal.no_errors(name)
+}
+
+pub fn find_job(ledger: Ledger, name: Str) -> JobId {
+  :output(id) = find(ledger, name) else fail Refusal.not_a_job(name)
+  id
 }
 
 // A job that failed or was stopped gives its name up, so that staff can try again.

@@ -3,6 +3,7 @@ import error
 import file_details
 import io
 import net
+import printf
 import system
 import ./names { Name }
 import ./protocol { Add, Get, Labels, Reply, Request, Wire }
@@ -36,6 +37,13 @@ pub fn get(socket: Path, request: Get, out: Path) -> Text {
   var receipt = ""
   io.save_with(out, write => { receipt = download(socket, :get(request), write) })
   receipt
+}
+
+// Errors may quote a recording, so the daemon hands them out as it does any other copy.
+pub fn errors(socket: Path, request: Get) -> Text {
+  var printed = List<u8>()
+  _ = download(socket, :errors(request), piece => printed.extend(piece))
+  printed.utf8_lossy().lines().map(line => "{printf.replace_control_chars(line)}\n").join("")
 }
 
 fn download(socket: Path, request: Request, write: fn([u8]) fails io.Error) -> Text {

@@ -68,16 +68,11 @@ fn handle(vault: Vault, edit wire: Wire, user: Int) {
     :permit(request) => permit(request, user)
     :withdraw(request) => withdraw(vault, request, user)
     :run(request) => submit(request, user)
-    :get(Get { name, use, recipient }) => {
-      return release.hand_out(
-        vault,
-        edit wire,
-        Office.find_made(name),
-        names.key(use),
-        recipient,
-        user,
-      )
-    }
+    :wait(job) => wait_for(wire, job.name)
+    :cancel(job) => cancel(job.name, user)
+    :get(get) => return release.hand_out(vault, edit wire, Office.find_made(get.name), get, user)
+    :errors(get) =>
+      return release.hand_out(vault, edit wire, Office.find_errors(get.name), get, user)
     :copies => Office.report(:copies)
     :list => Office.report(:everything)
     :show(file) => Office.report(:file(file.name))
@@ -136,4 +131,21 @@ fn submit(request: Run, user: Int) -> Text {
   inputs = request.inputs.map(input => Text(input))
   Office.commit(:submit(Order { name, use: names.key(request.use), inputs, command }), user)
   "queued {name}\n"
+}
+
+fn wait_for(wire: Wire, name: Str) -> Text {
+  id = Office.find_job(name)
+  Net.cancel_on_close(wire.connection, true)
+  if not office.changed.wait_until(forever, () => not Office.allows(:running(id))) {
+    fail error.other("the wait for a job was interrupted")
+  }
+
+  Office.check_made(id)
+  "{name} is ready\n"
+}
+
+fn cancel(name: Str, user: Int) -> Text {
+  Office.commit(:end_job(Office.find_job(name), :failed("it was canceled", none)), user)
+  work.wait_for_stopped()
+  "canceled {name}\n"
 }

@@ -20,6 +20,9 @@ type Command =
   | permit(speaker: Label, Permit)        // record a speaker's permission
   | withdraw(speaker: Label, Withdraw)    // take permission back, and list what that affects
   | run(name: Name, command: Words, Run)  // queue a command, and keep what it prints as NAME
+  | wait(name: Name)                      // wait for a job, and say how it ended
+  | cancel(name: Name)                    // stop a job
+  | errors(name: Name, Errors)            // print a failed job's errors, which counts as a copy
   | get(name: Name, Get)                  // hand out a copy
   | copies                                // list the copies that were handed out
   | show(name: Name)                      // describe a recording or an output
@@ -53,6 +56,11 @@ data Run {
   inputs: Names,  // a recording or an output that the command reads (repeat for each)
 }
 
+data Errors {
+  use: Label,  // what they're read for, which is usually the job's use
+  to: Label,   // who reads them
+}
+
 data Get {
   use: Label,     // what the copy is for
   to: Label,      // who gets it
@@ -65,6 +73,8 @@ Add is cli.Cli { speakers as "--speaker NAME" }
 Permit is cli.Cli { recordings as "--recording NAME", uses as "--use USE" }
 Withdraw is cli.Cli { recordings as "--recording NAME", uses as "--use USE" }
 Run is cli.Cli { use as "--use USE", inputs as "--input NAME" }
+
+Errors is cli.Cli { use as "--use USE", to as "--to RECIPIENT" }
 
 Get is cli.Cli {
   use as "--use USE", to as "--to RECIPIENT", out as "--out FILE"
@@ -93,6 +103,10 @@ fn run(command: Command) -> Text {
       client.ask(socket(), :withdraw(protocol.Withdraw { speaker, recordings, uses }))
     :run(name, words, Run { use, inputs }) =>
       client.ask(socket(), :run(protocol.Run { name, use, inputs, command: words }))
+    :wait(name) => client.ask(socket(), :wait(Named { name }))
+    :cancel(name) => client.ask(socket(), :cancel(Named { name }))
+    :errors(name, Errors { use, to }) =>
+      client.errors(socket(), protocol.Get { name, use, recipient: to })
     :get(name, Get { use, to, out }) =>
       client.get(socket(), protocol.Get { name, use, recipient: to }, out.path())
     :copies => client.ask(socket(), :copies)
@@ -106,7 +120,7 @@ fn run(command: Command) -> Text {
 fn run_and_report(command: Command) -> u8 {
   io.write_stdout(run(command)) catch e {
     return match e {
-      client.Refused(refused) => io.report(1, "refused: {system.unquoted_line(refused.reason)}")
+      client.Refused(refused) => io.report(1, "consent: {system.unquoted_line(refused.reason)}")
       else => io.report(3, "consent: {e}")
     }
   }

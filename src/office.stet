@@ -25,6 +25,9 @@ pub shared port Office = Books {
   catch_up,
   report,
   find_made,
+  find_errors,
+  find_job,
+  check_made,
   hand_out,
   next_job,
   is_withdrawn,
@@ -99,8 +102,15 @@ pub fn Books.find_made(self, name: Str) -> Stored fails Refusal {
   @stored(changes.find_made(@ledger, name))
 }
 
+pub fn Books.find_errors(self, name: Str) -> Stored fails Refusal {
+  @stored(changes.find_errors(@ledger, name))
+}
+
+pub fn Books.find_job(self, name: Str) -> JobId fails Refusal { changes.find_job(@ledger, name) }
+pub fn Books.check_made(self, id: JobId) fails Refusal { changes.check_made(@ledger.jobs[id]) }
+
 fn Books.stored(self, file: FileId) -> Stored {
-  Stored { file, content: @ledger.content_of(file) else panic("what's made has content") }
+  Stored { file, content: @ledger.content_of(file) else panic("it was found to have content") }
 }
 
 pub fn Books.hand_out(edit self, handout: Handout) -> CopyId fails Refusal | error.Error {

@@ -29,7 +29,10 @@ pub type Request =
   | permit(Permit)
   | withdraw(Withdraw)
   | run(Run)
+  | wait(Named)
+  | cancel(Named)
   | get(Get)
+  | errors(Get)
   | copies
   | list
   | show(Named)

@@ -41,3 +41,45 @@ test "two jobs run at once, and those that a power cut interrupts run again" wit
     expect ok("list").count("ready") == 3
   })
 }
+
+test "a wait says how the job ended" with scenarios {
+  with_daemon(main.main, () => {
+    share_recordings()
+    _ = ok("run clip --use radio --input song -- cat song")
+    expect ok("wait clip") == "clip is ready\n"
+
+    _ = ok("run jingle --use radio --input clip -- cat clip")
+    waiting = scenarios.start_command("wait jingle")
+    _ = ok("withdraw Hēmi")
+    expect waiting.wait_for_exit(1s) == 1
+    expect waiting.stderr() == "consent: permission for jingle was withdrawn\n"
+  })
+}
+
+test "a canceled job makes nothing, and can be tried again" with scenarios {
+  with_daemon(main.main, () => {
+    share_recordings()
+    _ = ok("run clip --use radio --input song -- cat song")
+    _ = ok("cancel clip")
+    wait(2s)
+    expect run_command("wait clip") == refused("clip failed: it was canceled")
+
+    _ = ok("run clip --use radio --input song -- cat song")
+    _ = ok("wait clip")
+    expect run_command("cancel clip") == refused("that job has already ended")
+  })
+}
+
+test "a failed command's errors have its inputs' restrictions" with scenarios {
+  with_daemon(main.main, () => {
+    share_recordings()
+    _ = ok("run clip --use radio --input song -- broken song")
+    expect run_command("wait clip") == refused("clip failed: exit code 7")
+    expect run_command("get clip --use radio --to Kura --out a").exit_code == 1
+    expect run_command("errors clip --use research --to Ana").exit_code == 1
+    expect ok("errors clip --use radio --to Ana").contains("he waiata")
+
+    expect ok("withdraw Hēmi").contains("set aside\tjob 0\tclip\nrecall\tcopy 1\tclip\tradio\tAna")
+    expect run_command("errors clip --use radio --to Ana").exit_code == 1
+  })
+}

@@ -47,7 +47,7 @@ pub fn ok(arguments: Str) -> Text {
 }
 
 pub fn refused(reason: Str) -> CommandResult {
-  CommandResult { exit_code: 1, stderr: "refused: {reason}\n" }
+  CommandResult { exit_code: 1, stderr: "consent: {reason}\n" }
 }
 
 // Mere's story permits research and teaching, and Hēmi's song permits radio and teaching.
