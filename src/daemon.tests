@@ -48,15 +48,21 @@ test "a job that finishes as permission is withdrawn releases nothing" with scen
   with_daemon(main.main, () => {
     share_recordings()
     _ = ok("run clip --use teaching --input story -- cat story")
-    wait(960ms + 10ms * each(0..10))
+
+    // The withdrawals run from before the job ends until after its output has been fetched.
+    delay = 980ms + 4ms * each(0..25)
     simulate(only: [], () => {
       (report, fetched) = tasks.all(
         () => {
+          wait(delay)
           acknowledged = ok("withdraw Mere")
           expect files_in("derived") == "" and files_in("scratch") == ""
           acknowledged
         },
-        () => run_command("get clip --use teaching --to Kura --out a"),
+        () => {
+          _ = run_command("wait clip")
+          run_command("get clip --use teaching --to Kura --out a")
+        },
       )
 
       expect (fetched.exit_code == 0) == (read_file("a") is not none)
