@@ -76,6 +76,8 @@ pub fn apply(edit ledger: Ledger, change: Change) {
     :withdraw(withdrawal) => ledger.withdraw(withdrawal)
     :submit(order) => {
       sources = order.inputs.map(input => ledger.find(input) else panic("check found each input"))
+
+      // allow(slow-guard): a job's inputs are checked once more, which costs little beside the job
       ledger.submit(order, sources)
     }
     :end_job(id, outcome) => ledger.end_job(id, outcome)

@@ -4,6 +4,7 @@ import file_details
 import io
 import net
 import tasks
+import unix
 import ./changes { Permission, Refusal }
 import ./consents { Withdrawal }
 import ./ledger { Content, Order }
@@ -12,31 +13,43 @@ import ./office { Books, Office }
 import ./protocol { Add, Get, Permit, Reply, Request, Run, Wire, Withdraw }
 import ./release
 import ./runner
+import ./sandbox { Confinement }
 import ./vault { Draft, Vault }
 import ./work
 
 // Only this user may connect, and the members of `staff_group`.
-pub data Options { staff_group: Int?, max_running: Size }
+pub data Options { staff_group: Int?, max_running: Size, confinement: Confinement }
 
 // Serves until the task is canceled.
 pub fn serve(data: Path, socket: Path, options: Options) {
   io.make_private_folders(data)
+  if options.confinement.exposing(io.real_path(data)) is some(folder) {
+    fail error.other("jobs can read {folder}, so the data folder has to be apart from it")
+  }
+
   with Office = Books.open(data) {
     vault = Vault.open(data)
     vault.set_aside(id => Office.is_withdrawn(id))
-    listener = net.listen_at(socket)
-    if options.staff_group is some(group) {
-      file_details.chown(socket, none, group)
-      file_details.chmod(socket, 0o660)
-    }
-
+    listener = listen(socket, options.staff_group)
     Log.line("listening on {socket.display()}")
     _ = tasks.all(
       () => tasks.workers(() => listener.next_client(), client => answer(vault, client)),
-      () => runner.run_jobs(vault, options.max_running),
+      () => runner.run_jobs(vault, options.confinement, options.max_running),
       keep_saving,
     )
   }
+}
+
+fn listen(socket: Path, staff_group: Int?) -> net.Conn {
+  // A socket's mode comes from the umask, and a chmod afterward would be too late to narrow it.
+  _ = unix.ProcessControl.umask(0o077)
+  listener = net.listen_at(socket)
+  if staff_group is not none {
+    file_details.chown(socket, none, staff_group)
+    file_details.chmod(socket, 0o660)
+  }
+
+  listener
 }
 
 // Retries any withdrawal that the disk refused, in case nobody repeats it.

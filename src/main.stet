@@ -27,13 +27,15 @@ type Command =
   | copies                                // list the copies that were handed out
   | show(name: Name)                      // describe a recording or an output
   | list                                  // list the recordings and outputs
-  | confine(command: Words)               // for the daemon's own use: run a command in the sandbox
+  | confine(command: Words, Confine)      // for the daemon's own use: run a command in the sandbox
 
 data Serve {
-  data: cli.File,      // the folder for the recordings and the ledger
-  staff_group: u32?,   // let this group use the socket too
-  jobs: JobCount = 2,  // how many jobs to run at once
-}
+  data: cli.File,         // the folder for the recordings and the ledger
+  staff_group: u32?,      // let this group use the socket too
+  jobs: JobCount = 2,     // how many jobs to run at once
+  tools: List<cli.File>,  // a folder of programs or models that jobs may read (repeat for each)
+  fence: cli.File?,       // run each job's command through this program, in place of the sandbox
+} where fence is none or tools.is_empty(), "--tools is for the sandbox, which --fence replaces"
 
 type JobCount = Int where 1 <= it <= Size.largest()
 
@@ -67,8 +69,17 @@ data Get {
   out: cli.File,  // where to save it, which mustn't exist yet
 }
 
+data Confine { tools: List<Text> }
+
 Command is cli.Cli
-Serve is cli.Cli { data as "--data FOLDER", staff_group as "--staff-group GID" }
+
+Serve is cli.Cli {
+  data as "--data FOLDER",
+  staff_group as "--staff-group GID",
+  tools as "--tools FOLDER",
+  fence as "--fence PROGRAM"
+}
+
 Add is cli.Cli { speakers as "--speaker NAME" }
 Permit is cli.Cli { recordings as "--recording NAME", uses as "--use USE" }
 Withdraw is cli.Cli { recordings as "--recording NAME", uses as "--use USE" }
@@ -84,18 +95,27 @@ fn socket() -> Path {
   settings.path("CONSENT_SOCKET") else fail error.other("set CONSENT_SOCKET to the socket's path")
 }
 
+fn serve(options: Serve) -> Text {
+  confinement: sandbox.Confinement = if options.fence is some(program) {
+    :fence(io.real_path(program.path()))
+  } else {
+    :sandbox(options.tools.map(folder => io.real_path(folder.path())))
+  }
+
+  staff_group = options.staff_group.map(id => Int(id))
+  daemon.serve(options.data.path(), socket(), daemon.Options {
+    staff_group,
+    max_running: options.jobs,
+    confinement,
+  })
+
+  ""
+}
+
 // Returns the text to print.
 fn run(command: Command) -> Text {
   match command {
-    :serve(options) => {
-      staff_group = options.staff_group.map(id => Int(id))
-      daemon.serve(options.data.path(), socket(), daemon.Options {
-        staff_group,
-        max_running: options.jobs,
-      })
-
-      ""
-    }
+    :serve(options) => serve(options)
     :add(name, file, options) => client.add(socket(), name, options.speakers, file.path())
     :permit(speaker, Permit { recordings, uses }) =>
       client.ask(socket(), :permit(protocol.Permit { speaker, recordings, uses }))
@@ -112,13 +132,22 @@ fn run(command: Command) -> Text {
     :copies => client.ask(socket(), :copies)
     :show(name) => client.ask(socket(), :show(Named { name }))
     :list => client.ask(socket(), :list)
-    :confine(words) =>
-      fail error.other("can't run {words[0]} in the sandbox: {sandbox.enter(words)}")
+    :confine(words, Confine { tools }) =>
+      fail error.other("can't run {words[0]} in the sandbox: {sandbox.enter(words, tools)}")
   }
 }
 
-fn run_and_report(command: Command) -> u8 {
-  io.write_stdout(run(command)) catch e {
+// A signal cancels the work, so that no job and no part of a file is left behind.
+fn run_until_signal(command: Command) -> Text {
+  // A program can't be replaced while another task runs, such as the one that waits for signals.
+  if command is :confine(_, _) { return run(command) }
+  sockets.until_signal([:int, :term, :hup], 30s, () => run(command)).0
+}
+
+fn main() -> u8 {
+  system.private_file_modes()
+  command = cli.read<Command>("consent") catch e { return cli.report(e) }
+  io.write_stdout(run_until_signal(command)) catch e {
     return match e {
       client.Refused(refused) => io.report(1, "consent: {system.unquoted_line(refused.reason)}")
       else => io.report(3, "consent: {e}")
@@ -126,13 +155,4 @@ fn run_and_report(command: Command) -> u8 {
   }
 
   0
-}
-
-fn main() -> u8 {
-  system.private_file_modes()
-  command = cli.read<Command>("consent") catch e { return cli.report(e) }
-
-  // A signal cancels the work, so that no part of a file is left behind.
-  (exit_code, _) = sockets.until_signal([:int, :term, :hup], 30s, () => run_and_report(command))
-  exit_code
 }

@@ -4,22 +4,22 @@ import tasks
 import ./changes { Refusal }
 import ./ledger { JobId, Outcome }
 import ./office { Assignment, Office }
-import ./sandbox
+import ./sandbox { Confinement }
 import ./vault { Draft, Vault }
 import ./work
 
 // A job that's running when the task is canceled stays pending, so the next start runs it again.
-pub fn run_jobs(store: Vault, max_running: Size) {
+pub fn run_jobs(store: Vault, confinement: Confinement, max_running: Size) {
   tasks.workers(
     max_tasks: max_running,
     () => office.changed.wait_for_item(() => Office.next_job()),
-    job => work.while_allowed(:running(job.id), () => run_job(store, job)),
+    job => work.while_allowed(:running(job.id), () => run_job(store, confinement, job)),
   )
 }
 
-fn run_job(store: Vault, job: Assignment) {
+fn run_job(store: Vault, confinement: Confinement, job: Assignment) {
   store.with_scratch(scratch => {
-    outcome = make_output(store, job, scratch)
+    outcome = make_output(store, confinement, job, scratch)
 
     // The office refuses this if a withdrawal came first, however narrowly.
     Office.commit(:end_job(job.id, outcome), none)
@@ -31,7 +31,7 @@ fn run_job(store: Vault, job: Assignment) {
   }
 }
 
-fn make_output(store: Vault, job: Assignment, scratch: Path) -> Outcome {
+fn make_output(store: Vault, confinement: Confinement, job: Assignment, scratch: Path) -> Outcome {
   folder: Path = "{scratch}/inputs"
   io.make_private_folders(folder, durable: false)
   for name, input in job.inputs {
@@ -41,7 +41,7 @@ fn make_output(store: Vault, job: Assignment, scratch: Path) -> Outcome {
 
   output = Draft.write(
     scratch,
-    add => sandbox.run(job.command, folder, add),
+    add => confinement.run(job.command, folder, add),
   ) catch sandbox.Failed(e) {
     if tasks.is_canceled() { fail e }
     errors = Draft.write(scratch, add => add(e.errors))
