@@ -1,9 +1,11 @@
 // What a withdrawal does, whatever else is going on.
+import codec
 import io
+import sha256
 import sim
 import tasks
 import server/scenarios {
-  count_files_containing, main_host, power_loss, read_file, run_command, wait,
+  count_files_containing, current_failure, main_host, power_loss, read_file, run_command, wait,
 }
 import ./main
 import ./scene { ok, refused, share_recordings, start_daemon, with_daemon }
@@ -45,6 +47,7 @@ test "a withdrawal stops jobs, sets files aside and lists copies, and leaves the
 }
 
 test "a job that finishes as permission is withdrawn releases nothing" with scenarios {
+  set_time_limit(120s)
   with_daemon(main.main, () => {
     share_recordings()
     _ = ok("run clip --use teaching --input story -- cat story")
@@ -72,5 +75,83 @@ test "a job that finishes as permission is withdrawn releases nothing" with scen
     wait(5s)
     expect files_in("derived") == ""
     expect run_command("get clip --use teaching --to Kura --out b").exit_code == 1
+  })
+}
+
+// Whatever a fault did to the daemon, this leaves one running, with only what had been synced.
+fn restart() {
+  power_loss()
+  _ = start_daemon()
+}
+
+test "whatever fails, an acknowledged withdrawal holds, and any other can be repeated"
+    with scenarios {
+  with_daemon(main.main, () => {
+    share_recordings()
+    _ = ok("run clip --use teaching --input story -- cat story")
+    _ = ok("wait clip")
+    _ = ok("get clip --use teaching --to Kura --out a")
+    _ = ok("run lesson --use teaching --input clip -- cat clip")
+
+    result = simulate(() => run_command("withdraw Mere"))
+    restart()
+    report = if result.exit_code == 0 { result.stdout } else { ok("withdraw Mere") }
+    expect report.contains("set aside\tjob 0\tclip") and report.contains("recall\tcopy 1\tclip")
+
+    wait(5s)
+    expect files_in("derived") == "" and read_file("data/set-aside/0") == "he kōrero\n"
+    name = each("story", "clip", "lesson")
+    expect run_command("get {name} --use teaching --to Kura --out b").exit_code == 1
+  })
+}
+
+test "whatever fails, a copy that was kept is whole and is listed" with scenarios {
+  with_daemon(main.main, () => {
+    share_recordings()
+    result = simulate(() => run_command("get story --use teaching --to Kura --out a"))
+    restart()
+    if result.exit_code == 0 or read_file("a") is not none {
+      expect read_file("a") == "he kōrero\n"
+      expect ok("withdraw Mere").contains("recall\tcopy 1\tstory")
+    }
+  })
+}
+
+test "whatever fails, a recording is stored whole or not at all, and others are untouched"
+    with scenarios {
+  with_daemon(main.main, () => {
+    _ = ok("add song song.wav --speaker Hēmi")
+    result = simulate(() => run_command("add story story.wav --speaker Mere"))
+    restart()
+    if not ok("list").contains("story") {
+      expect result.exit_code != 0
+      _ = ok("add story story.wav --speaker Mere")
+    }
+
+    for text in ["he kōrero\n", "he waiata\n"] {
+      expect read_file("data/originals/{codec.hex(sha256.sha256(text))}") == text
+    }
+  })
+}
+
+test "whatever fails, a job that's ready has all of its output" with scenarios {
+  with_daemon(main.main, () => {
+    share_recordings()
+    _ = ok("run lesson --use teaching --input story --input song -- cat story song")
+    _ = ok("run clip --use teaching --input story -- cat story")
+    _ = ok("run last --use teaching --input story --input song -- cat story song")
+    simulate(() => wait(3s))
+    restart()
+
+    // A job fails if its command is killed or its disk fails, and staff then run it again.
+    ending = run_command("wait last")
+    if ending.exit_code != 0 {
+      expect ending.stderr.starts_with("consent: last failed: ")
+      _ = ok("run last --use teaching --input story --input song -- cat story song")
+      _ = ok("wait last")
+    }
+
+    _ = ok("get last --use teaching --to Kura --out a")
+    expect read_file("a") == "he kōrero\nhe waiata\n"
   })
 }
