@@ -7,3 +7,6 @@ limits src/main.stet
   may run anything
   may read args
   may edit $--data, $--out, $CONSENT_SOCKET
+  only src/sandbox may use programs
+  only src/office may use src/changes.apply
+  only src/release, src/runner may use src/vault.Vault.open_checked

@@ -52,6 +52,10 @@ pub fn Refusal.message(self) -> Text {
 
 // Fails with a Refusal unless the change may be applied.
 pub fn check(ledger: Ledger, change: Change) {
+  // A copy is handed out just when its use is permitted, and a withdrawn job can't finish.
+  claim if change is :hand_out(handout) { succeeds == ledger.permits(handout.file, handout.use) }
+  claim if succeeds and change is :end_job(id, _) { not ledger.jobs[id].is_withdrawn }
+
   match change {
     :add_recording(name, _, _) => check_name_is_free(ledger, name)
     :permit(permission) => check_speaks_in(ledger, permission.speaker, permission.recordings)

@@ -119,6 +119,11 @@ fn permit(request: Permit, user: Int) -> Text {
 }
 
 fn withdraw(vault: Vault, request: Withdraw, user: Int) -> Text {
+  // It's acknowledged only once it's saved, the affected work has ended and the files have moved.
+  claim if succeeds { Office.commit returned _ and Vault.set_aside returned _ }
+  claim before Vault.set_aside(_, _) { work.wait_for_stopped returned _ }
+  claim before work.wait_for_stopped() { Office.commit returned _ }
+
   withdrawal = Withdrawal {
     speaker: names.key(request.speaker),
     recordings: request.recordings.map(name => Text(name)),
