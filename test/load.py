@@ -1,0 +1,131 @@
+#!/usr/bin/env python3
+"""Runs the built program on a large recording, a large ledger, and many clients at once."""
+import concurrent.futures
+import filecmp
+import json
+import os
+import socket
+import subprocess
+import time
+
+PROGRAM = os.environ["PROGRAM"]
+SCALE = int(os.environ.get("SCALE", "1"))
+os.environ["CONSENT_SOCKET"] = "socket"
+
+
+def consent(*words, code=0):
+    result = subprocess.run([PROGRAM, *words], capture_output=True, text=True)
+    assert code is None or result.returncode == code, (words, result)
+    return result
+
+
+def start():
+    daemon = subprocess.Popen([PROGRAM, "serve", "--data", "data", "--jobs", "4"], stderr=open("log", "a"))
+    while consent("copies", code=None).returncode != 0:
+        assert daemon.poll() is None, open("log").read()
+        time.sleep(0.02)
+    return daemon
+
+
+def exchange(sent):
+    """Talks to the socket directly, and returns the last reply."""
+    with socket.socket(socket.AF_UNIX) as connection:
+        connection.connect("socket")
+        connection.sendall(sent)
+        return json.loads(connection.makefile().readlines()[-1])
+
+
+def ask(then=b"", **request):
+    reply = exchange(json.dumps(request).encode() + b"\n" + then)
+    assert "done" in reply, (request, reply)
+    return reply["done"]
+
+
+def timed(what, action):
+    began = time.monotonic()
+    result = action()
+    print(f"{what}: {time.monotonic() - began:.2f} s")
+    return result
+
+
+def bad_requests_change_nothing():
+    before = consent("list").stdout
+    for line in [
+        b"\xff",
+        b'{"request":"withdraw","speaker":"mere","use":["teaching"]}',
+        b'{"request":"add","name":"../x","speakers":["mere"],"size":0}',
+        b'{"request":"add","name":"x","speakers":[],"size":0}',
+        b'{"request":"add","name":"x","speakers":["mere"],"size":1}\nlonger than it said',
+        b'{"request":"run","name":"x","use":"teaching","inputs":[],"command":["true"]}',
+    ]:
+        assert "failed" in exchange(line + b"\n"), line
+    assert consent("list").stdout == before
+
+
+def large_recording():
+    with open("long.wav", "wb") as file:
+        for _ in range(128 * SCALE):
+            file.write(os.urandom(1 << 20))
+    timed("add", lambda: consent("add", "long", "long.wav", "--speaker", "mere"))
+    ask(request="permit", speaker="mere", recordings=["long"], uses=["teaching"])
+    ask(request="run", name="same", use="teaching", inputs=["long"], command=["cat", "long"])
+    timed("job", lambda: ask(request="wait", name="same"))
+    timed("get", lambda: consent("get", "same", "--use", "teaching", "--to", "kura", "--out", "same"))
+    assert filecmp.cmp("long.wav", "same", shallow=False)
+
+    ask(request="run", name="again", use="teaching", inputs=["same"], command=["cat", "same"])
+    assert "set aside" in timed("withdraw", lambda: ask(request="withdraw", speaker="mere"))
+    assert os.listdir("data/derived") == os.listdir("data/scratch") == []
+
+
+def fetch_when_ready(name):
+    consent("wait", name, code=None)
+    return consent("get", name, "--use", "teaching", "--to", "kura", "--out", name, code=None)
+
+
+def withdrawals_race_with_jobs():
+    with concurrent.futures.ThreadPoolExecutor(8) as pool:
+        for attempt in range(40):
+            ask(request="permit", speaker="mere", recordings=["story"], uses=["teaching"])
+            names = [f"clip-{attempt}-{n}" for n in range(8)]
+            for name in names:
+                ask(request="run", name=name, use="teaching", inputs=["story"], command=["cat", "story"])
+            fetches = [pool.submit(fetch_when_ready, name) for name in names]
+            time.sleep(attempt * 0.002)
+            report = ask(request="withdraw", speaker="mere", recordings=["story"])
+            assert os.listdir("data/derived") == os.listdir("data/scratch") == []
+            for name, fetch in zip(names, fetches):
+                was_kept = fetch.result().returncode == 0
+                assert was_kept == os.path.exists(name)
+                assert not was_kept or f"\t{name}\tteaching\tkura\t" in report
+            assert ask(request="withdraw", speaker="mere", recordings=["story"]) == report
+
+
+def large_ledger():
+    for n in range(500 * SCALE):
+        name, speaker = f"tape-{n}", f"speaker {n % 100}"
+        ask(request="add", name=name, speakers=[speaker], size=8, then=b'%8d"whole"\n' % n)
+        ask(request="permit", speaker=speaker, recordings=[name], uses=["research", "teaching"])
+        ask(request="run", name=f"text-{n}", use="research", inputs=[name], command=["cat", name])
+    for n in range(500 * SCALE):
+        ask(request="wait", name=f"text-{n}")
+    for n in range(100):
+        report = ask(request="withdraw", speaker=f"speaker {n}", uses=["research"])
+        assert report.count("set aside") == 5 * SCALE
+
+
+daemon = start()
+try:
+    ask(request="add", name="story", speakers=["mere"], size=2, then=b'hi"whole"\n')
+    bad_requests_change_nothing()
+    large_recording()
+    timed("races", withdrawals_race_with_jobs)
+    timed("large ledger", large_ledger)
+    listing = timed("list", lambda: consent("list").stdout)
+    daemon.kill()
+    daemon.wait()
+    daemon = timed("restart", start)
+    assert consent("list").stdout == listing
+finally:
+    daemon.terminate()
+    daemon.wait()
