@@ -19,33 +19,34 @@ type Command =
   | add(name: Name, file: cli.File, Add)  // store an original recording
   | permit(speaker: Label, Permit)        // record a speaker's permission
   | withdraw(speaker: Label, Withdraw)    // take permission back, and list what that affects
-  | run(name: Name, command: Words, Run)  // queue a command, and keep what it prints as NAME
-  | wait(name: Name)                      // wait for a job, and say how it ended
-  | cancel(name: Name)                    // stop a job
-  | errors(name: Name, Errors)            // print a failed job's errors, which counts as a copy
-  | get(name: Name, Get)                  // hand out a copy
-  | copies                                // list the copies that were handed out
-  | show(name: Name)                      // describe a recording or an output
-  | list                                  // list the recordings and outputs
-  | confine(command: Words, Confine)      // for the daemon's own use: run a command in the sandbox
+  // queue the command that follows --, and keep what it prints as NAME
+  | run(name: Name, command: Words, Run)
+  | wait(name: Name)                  // wait for a job, and say how it ended
+  | cancel(name: Name)                // stop a job
+  | errors(name: Name, Errors)        // print a failed job's errors, which counts as a copy
+  | get(name: Name, Get)              // hand out a copy
+  | copies                            // list the copies that were handed out
+  | show(name: Name)                  // describe a recording or an output
+  | list                              // list the recordings and outputs
+  | confine(command: Words, Confine)  // for the daemon's own use: run a command in the sandbox
 
 data Serve {
   data: cli.File,         // the folder for the recordings and the ledger
   staff_group: u32?,      // let this group use the socket too
   jobs: JobCount = 2,     // how many jobs to run at once
-  tools: List<cli.File>,  // a folder of programs or models that jobs may read (repeat for each)
+  tools: List<cli.File>,  // a folder of programs or models that jobs may read
   fence: cli.File?,       // run each job's command through this program, in place of the sandbox
 } where fence is none or tools.is_empty(), "--tools is for the sandbox, which --fence replaces"
 
 type JobCount = Int where 1 <= it <= Size.largest()
 
 data Add {
-  speakers: Labels,  // someone whose permission it needs (repeat for each)
+  speakers: Labels,  // someone whose permission it needs
 }
 
 data Permit {
-  recordings: Names,  // a recording that they speak in (repeat for each)
-  uses: Labels,       // a use that they permit (repeat for each)
+  recordings: Names,  // a recording that they speak in
+  uses: Labels,       // a use that they permit
 }
 
 data Withdraw {
@@ -55,7 +56,7 @@ data Withdraw {
 
 data Run {
   use: Label,     // what the output is for
-  inputs: Names,  // a recording or an output that the command reads (repeat for each)
+  inputs: Names,  // a recording or an output that the command reads
 }
 
 data Errors {

@@ -78,6 +78,7 @@ fn after_withdrawal(ledger: Ledger, withdrawal: Withdrawal) -> Text {
   recordings = recordings_of(ledger, withdrawal)
   var report = wishes(ledger, withdrawal.speaker, recordings.keys())
   for id, job in ledger.jobs {
+    if job.outcome is some(:failed(_, none)) { continue }  // It left nothing to set aside.
     if job.is_withdrawn and comes_from(ledger, :output(id), recordings) {
       report.add("{state_of(job)}\tjob {id}\t{job.order.name}\n")
     }

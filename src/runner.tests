@@ -67,6 +67,7 @@ test "a canceled job makes nothing, and can be tried again" with scenarios {
     _ = ok("run clip --use radio --input song -- cat song")
     _ = ok("wait clip")
     expect run_command("cancel clip") == refused("that job has already ended")
+    expect ok("withdraw Hēmi") == "permits\thēmi\tsong\t(no uses)\nset aside\tjob 1\tclip\n"
   })
 }
 
