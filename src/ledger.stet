@@ -181,6 +181,21 @@ pub fn Ledger.withdraw(edit self, withdrawal: Withdrawal) {
       == ((old @consents).grants.has(grant) and not withdrawal.covers(grant))
   }
 
+  // The speaker's recordings no longer permit what was taken back, and other speakers' wishes
+  // stand.
+  claim every lost: Grant {
+    if lost.speaker == withdrawal.speaker
+        and @consents.speaks_in(lost.speaker, lost.recording)
+        and is_named(withdrawal.recordings, lost.recording)
+        and is_named(withdrawal.uses, lost.use) {
+      not @permits(:recording(lost.recording), lost.use)
+    }
+  }
+
+  claim every grant in (old @consents).grants {
+    grant.speaker == withdrawal.speaker or @consents.grants.has(grant)
+  }
+
   // Nothing is withdrawn or recalled without cause.
   claim every id, job in old @jobs {
     @jobs[id].is_withdrawn == (job.is_withdrawn or is_affected(@consents, @jobs, job))
@@ -214,6 +229,8 @@ fn has_lost_permission(consents: Consents, jobs: [Job], job: Job) -> Bool {
   not all_permit(consents, job, job.order.use)
     or job.sources.any(source => source is :output(id) and jobs[id].is_withdrawn)
 }
+
+spec fn is_named(names: [Text], name: Text) -> Bool { names.size == 0 or names.has(name) }
 
 spec fn is_affected(consents: Consents, jobs: [Job], job: Job) -> Bool {
   (any recording in job.recordings { not consents.permits(recording, job.order.use) })
