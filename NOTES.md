@@ -20,3 +20,29 @@
    that was handed out.
 5. An original recording is never altered.
 6. A job gets no recording but those that it named.
+
+## Other rules
+- Speakers and uses are compared without regard to case, spacing or how a macron is encoded, and are
+  shown in lower case. Macrons count, so Hemi and Hēmi are two people. Files' names are exact.
+- A recording's speakers can't be changed. To correct them, withdraw it and add it under a new name.
+- `withdraw` with no `--recording` covers all of the speaker's, and with no `--use` every use.
+- A withdrawal is refused whole if it names an unknown speaker, a recording that they aren't in, or
+  a use that nobody has ever permitted, since that's probably a misspelling.
+- A withdrawal's list includes what earlier ones did to the same recordings, so it can be repeated.
+- If the disk can't save a withdrawal, it holds at once but isn't acknowledged. The daemon keeps
+  trying to save it, and grants and releases nothing until it has. A restart before then loses it.
+- Permission that's given later reaches outputs that already exist, unless they're set aside.
+- A copy is listed from before its first byte is sent, even if it's then cut off. It's released when
+  the daemon tells the client to keep it, and the client saves it a moment later.
+- Every copy of a file that's set aside is listed for recall, whatever it was handed out for.
+- Files that are set aside move to set-aside/ in the data folder, under their job's number. They're
+  never deleted, and no command gives them out.
+- A failed command's errors may quote a recording. So their last 64 KiB are kept under the job's
+  restrictions, and reading them counts as a copy. A successful command's errors are discarded.
+- A job's inputs have to be ready when it's submitted. Jobs start in order, two at a time unless
+  `--jobs` says otherwise, with no limit on their time, memory or output.
+- A job that's interrupted when the daemon stops is run again when it starts.
+- The name of a job that failed or was stopped can be used again. No other name can.
+- `get` refuses to replace a file, and saves the copy so that only its user can read it.
+- The daemon drops a client that stalls for ten minutes, or whose request is over 16 MiB. Neither
+  limits a recording's size or a `wait`.
