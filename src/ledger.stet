@@ -149,6 +149,8 @@ pub fn Ledger.grant(edit self, grant: Grant) { @consents.grant(grant) }
 pub fn Ledger.submit(edit self, order: Order, sources: [FileId]) {
   require not sources.is_empty()
   require sources.all(source => @permits(source, order.use))
+  claim @jobs.size == old @jobs.size + 1
+  claim @jobs.last() is some(job) and job.order == order and job.sources == sources
 
   var recordings = Set<Text>()
   for source in sources {
@@ -170,6 +172,7 @@ pub fn Ledger.end_job(edit self, id: JobId, outcome: Outcome) {
 
 pub fn Ledger.hand_out(edit self, handout: Handout) {
   require @permits(handout.file, handout.use)
+  claim @copies == old @copies + [HandedOut { handout }]
 
   @copies.push(HandedOut { handout })
 }
