@@ -47,6 +47,12 @@ pub type Ledger {
   claim every id, job in @jobs {
     every source in job.sources { inherits(@jobs, id, source) }
   }
+  // It has at least one source, and no restriction that none of them has.
+  claim every job in @jobs {
+    job.sources.size > 0 and every name in job.recordings {
+      any source in job.sources { carries(@jobs, source, name) }
+    }
+  }
   claim every job in @jobs {
     every source in job.sources {
       if source is :output(id) and @jobs[id].is_withdrawn { job.is_withdrawn }
@@ -65,6 +71,17 @@ pub type Ledger {
     every name, content in old @originals {
       @originals.get(name) == content
         and @consents.speakers.get(name) == (old @consents).speakers.get(name)
+    }
+  }
+  // A job keeps the order, sources and recordings that it was submitted with, and only one that's
+  // pending can be given an outcome.
+  claim every method {
+    every id, job in old @jobs {
+      id < @jobs.size
+        and @jobs[id].order == job.order
+        and @jobs[id].sources == job.sources
+        and identical(@jobs[id].recordings, job.recordings)
+        and (@jobs[id].outcome == job.outcome or (job.outcome is none and not job.is_withdrawn))
     }
   }
   // What's withdrawn stays withdrawn, and no copy is forgotten.
@@ -86,6 +103,14 @@ spec fn inherits(jobs: [Job], id: Int, source: FileId) -> Bool {
     :recording(name) => jobs[id].recordings.has(name)
     :output(earlier) => earlier < id
       and every name in jobs[earlier].recordings { jobs[id].recordings.has(name) }
+  }
+}
+
+// Whether the file is that recording, or was made from it.
+spec fn carries(jobs: [Job], file: FileId, recording: Text) -> Bool {
+  match file {
+    :recording(name) => name == recording
+    :output(id) => id < jobs.size and jobs[id].recordings.has(recording)
   }
 }
 
@@ -246,6 +271,13 @@ spec fn is_affected(consents: Consents, jobs: [Job], job: Job) -> Bool {
 pub proof fn sources_permit_it_too(ledger: Ledger, id: JobId, use: Text) {
   require ledger.permits(:output(id), use)
   claim every source in ledger.jobs[id].sources { ledger.permits(source, use) }
+}
+
+// An output that isn't set aside does permit every use that all its sources permit.
+pub proof fn sources_are_enough(ledger: Ledger, id: JobId, use: Text) {
+  require id < ledger.jobs.size and not ledger.jobs[id].is_withdrawn
+  require every source in ledger.jobs[id].sources { ledger.permits(source, use) }
+  claim ledger.permits(:output(id), use)
 }
 
 // Whether each file in `chain` was read by the job that made the one before it.
