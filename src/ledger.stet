@@ -43,6 +43,8 @@ pub type Ledger {
   pub readonly copies: List<HandedOut> = [],
 }
   claim every name, _ in @consents.speakers { @originals.has(name) }
+  // Each yes is from a speaker in that recording, so none is waiting for a recording to be added.
+  claim every grant in @consents.grants { @consents.speaks_in(grant.speaker, grant.recording) }
   // Each job carries the restrictions of each of its sources.
   claim every id, job in @jobs {
     every source in job.sources { inherits(@jobs, id, source) }
@@ -65,6 +67,13 @@ pub type Ledger {
   // A copy whose use isn't permitted is listed for recall.
   claim every each in @copies {
     each.is_recalled or file_permits(@consents, @jobs, each.handout.file, each.handout.use)
+  }
+  // Only `grant` adds a yes, and only `withdraw` takes one away.
+  claim every method except [grant] {
+    every grant in @consents.grants { (old @consents).grants.has(grant) }
+  }
+  claim every method except [withdraw] {
+    every grant in (old @consents).grants { @consents.grants.has(grant) }
   }
   // No recording is replaced, and no speaker is dropped from one.
   claim every method {
@@ -114,7 +123,11 @@ spec fn carries(jobs: [Job], file: FileId, recording: Text) -> Bool {
   }
 }
 
-pub fn Ledger.new() -> Ledger { Ledger {} }
+pub fn Ledger.new() -> Ledger {
+  claim result.consents.grants.is_empty()
+
+  Ledger {}
+}
 
 pub fn Ledger.find(self, name: Str) -> FileId? {
   if @originals.has(name) { :recording(name) } else { :output(try @job_ids.get(name)) }
@@ -164,12 +177,21 @@ fn all_permit(consents: Consents, job: Job, use: Str) -> Bool {
 
 pub fn Ledger.add_recording(edit self, name: Str, speakers: [Text], content: Content) {
   require not @originals.has(name)
+  claim @originals.get(name) == content and @consents.speakers.get(name) == speakers
+  claim every use: Text { not @permits(:recording(name), use) }
 
   @consents.add_recording(name, speakers)
   @originals[name] = content
 }
 
-pub fn Ledger.grant(edit self, grant: Grant) { @consents.grant(grant) }
+pub fn Ledger.grant(edit self, grant: Grant) {
+  require @consents.speaks_in(grant.speaker, grant.recording)
+  claim every other: Grant {
+    @consents.grants.has(other) == (other == grant or (old @consents).grants.has(other))
+  }
+
+  @consents.grant(grant)
+}
 
 pub fn Ledger.submit(edit self, order: Order, sources: [FileId]) {
   require not sources.is_empty()
