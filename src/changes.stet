@@ -1,6 +1,6 @@
 // Everything that can happen to the ledger, and the reasons for refusing it.
 import ./consents { Grant, Withdrawal }
-import ./ledger { Content, FileId, Handout, Job, JobId, Ledger, Order, Outcome }
+import ./ledger { Content, FileId, HandedOut, Handout, Job, JobId, Ledger, Order, Outcome }
 
 // One speaker's yes to each of these uses of each of these recordings.
 pub data Permission { speaker: Text, recordings: List<Text>, uses: List<Text> }
@@ -56,6 +56,25 @@ pub fn check(ledger: Ledger, change: Change) {
   claim if change is :hand_out(handout) { succeeds == ledger.permits(handout.file, handout.use) }
   claim if succeeds and change is :end_job(id, _) { not ledger.jobs[id].is_withdrawn }
 
+  // A speaker's wishes are refused only if they name something that isn't theirs or isn't known.
+  claim if change is :permit(Permission { speaker, recordings, .. }) {
+    succeeds == every name in recordings { ledger.consents.speaks_in(speaker, name) }
+  }
+
+  claim if change is :withdraw(Withdrawal { speaker, recordings, uses }) {
+    succeeds
+      == ((any _, speakers in ledger.consents.speakers { speakers.has(speaker) })
+        and (every name in recordings { ledger.consents.speaks_in(speaker, name) })
+        and every use in uses { ledger.consents.known_uses.has(use) })
+  }
+
+  // A job is accepted only if each of its inputs permits its use.
+  claim if succeeds and change is :submit(order) {
+    every input in order.inputs {
+      ledger.find(input) is some(file) and ledger.permits(file, order.use)
+    }
+  }
+
   match change {
     :add_recording(name, _, _) => check_name_is_free(ledger, name)
     :permit(permission) => check_speaks_in(ledger, permission.speaker, permission.recordings)
@@ -72,11 +91,35 @@ pub fn check(ledger: Ledger, change: Change) {
 
 // Applies a change that `check` has passed.
 pub fn apply(edit ledger: Ledger, change: Change) {
+  // A permission adds just what it names, a withdrawal takes just what it names, and no other
+  // change touches anyone's wishes.
+  claim every grant: Grant {
+    ledger.consents.grants.has(grant)
+      == (gives(change, grant)
+        or ((old ledger).consents.grants.has(grant) and not takes_back(change, grant)))
+  }
+
+  // The other changes are recorded as they're given.
+  claim if change is :add_recording(name, speakers, content) {
+    ledger.originals.get(name) == content and ledger.consents.speakers.get(name) == speakers
+  }
+
+  claim if change is :submit(order) {
+    ledger.jobs.get((old ledger).jobs.size) is some(job)
+      and job.is_pending()
+      and job.order == order
+      and job.sources.size == order.inputs.size
+      and every at, input in order.inputs { (old ledger).find(input) == job.sources[at] }
+  }
+
+  claim if change is :end_job(id, outcome) { ledger.jobs[id].outcome == outcome }
+  claim if change is :hand_out(handout) {
+    ledger.copies == (old ledger).copies + [HandedOut { handout }]
+  }
+
   match change {
     :add_recording(name, speakers, content) => ledger.add_recording(name, speakers, content)
-    :permit(Permission { speaker, recordings, uses }) => for recording in recordings {
-      for use in uses { ledger.grant(Grant { recording, speaker, use }) }
-    }
+    :permit(permission) => grant_all(edit ledger, permission)
     :withdraw(withdrawal) => ledger.withdraw(withdrawal)
     :submit(order) => {
       sources = order.inputs.map(input => ledger.find(input) else panic("check found each input"))
@@ -87,6 +130,51 @@ pub fn apply(edit ledger: Ledger, change: Change) {
     :end_job(id, outcome) => ledger.end_job(id, outcome)
     :hand_out(handout) => ledger.hand_out(handout)
   }
+}
+
+fn grant_all(edit ledger: Ledger, permission: Permission) {
+  claim every grant: Grant {
+    ledger.consents.grants.has(grant)
+      == (gives(:permit(permission), grant) or (old ledger).consents.grants.has(grant))
+  }
+
+  Permission { speaker, recordings, uses } = permission
+  for row, recording in recordings {
+    invariant every grant: Grant {
+      ledger.consents.grants.has(grant)
+        == ((old ledger).consents.grants.has(grant)
+          or (grant.speaker == speaker
+            and recordings[..row].has(grant.recording)
+            and uses.has(grant.use)))
+    }
+
+    spec earlier = ledger.consents.grants
+    for column, use in uses {
+      invariant every grant: Grant {
+        ledger.consents.grants.has(grant)
+          == (earlier.has(grant)
+            or (grant.speaker == speaker
+              and grant.recording == recording
+              and uses[..column].has(grant.use)))
+      }
+
+      ledger.grant(Grant { recording, speaker, use })
+    }
+  }
+}
+
+pub spec fn gives(change: Change, grant: Grant) -> Bool {
+  change is :permit(Permission { speaker, recordings, uses })
+    and grant.speaker == speaker
+    and recordings.has(grant.recording)
+    and uses.has(grant.use)
+}
+
+pub spec fn takes_back(change: Change, grant: Grant) -> Bool {
+  change is :withdraw(Withdrawal { speaker, recordings, uses })
+    and grant.speaker == speaker
+    and (recordings.size == 0 or recordings.has(grant.recording))
+    and (uses.size == 0 or uses.has(grant.use))
 }
 
 pub fn find(ledger: Ledger, name: Str) -> FileId {

@@ -18,6 +18,8 @@ pub type Consents {
   // Every use that has ever been granted, even if it was withdrawn later.
   pub readonly known_uses: Set<Text> = Set(),
 }
+  // Otherwise the withdrawal of a use could be refused as a misspelling.
+  claim every grant in @grants { @known_uses.has(grant.use) }
 
 pub fn Consents.new() -> Consents { Consents {} }
 
@@ -34,6 +36,8 @@ pub fn Consents.permits(self, recording: Str, use: Str) -> Bool {
 }
 
 pub fn Consents.speaks_in(self, speaker: Str, recording: Str) -> Bool {
+  claim result == any name, all in @speakers { name == recording and all.has(speaker) }
+
   @speakers.get(recording) is some(speakers) and speakers.has(speaker)
 }
 

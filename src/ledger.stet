@@ -43,6 +43,7 @@ pub type Ledger {
   pub readonly copies: List<HandedOut> = [],
 }
   claim every name, _ in @consents.speakers { @originals.has(name) }
+  claim every name, id in @job_ids { id < @jobs.size and @jobs[id].order.name == name }
   // Each yes is from a speaker in that recording, so none is waiting for a recording to be added.
   claim every grant in @consents.grants { @consents.speaks_in(grant.speaker, grant.recording) }
   // Each job carries the restrictions of each of its sources.
@@ -130,6 +131,9 @@ pub fn Ledger.new() -> Ledger {
 }
 
 pub fn Ledger.find(self, name: Str) -> FileId? {
+  claim if result is some(:recording(found)) { found == name }
+  claim if result is some(:output(id)) { @jobs[id].order.name == name }
+
   if @originals.has(name) { :recording(name) } else { :output(try @job_ids.get(name)) }
 }
 
@@ -197,13 +201,27 @@ pub fn Ledger.submit(edit self, order: Order, sources: [FileId]) {
   require not sources.is_empty()
   require sources.all(source => @permits(source, order.use))
   claim @jobs.size == old @jobs.size + 1
-  claim @jobs.last() is some(job) and job.order == order and job.sources == sources
+  claim @jobs.last() is some(job)
+    and job.is_pending()
+    and job.order == order
+    and job.sources == sources
 
   var recordings = Set<Text>()
-  for source in sources {
+  for at, source in sources {
+    invariant every name: Text {
+      recordings.has(name) == any done in sources[..at] { carries(@jobs, done, name) }
+    }
+
     match source {
       :recording(name) => recordings.add(name)
       :output(id) => recordings.add_all(@jobs[id].recordings)
+    }
+  }
+
+  prove every source in sources {
+    match source {
+      :recording(name) => recordings.has(name)
+      :output(id) => every name in @jobs[id].recordings { recordings.has(name) }
     }
   }
 
