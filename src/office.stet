@@ -65,6 +65,20 @@ pub fn Books.check(self, change: Change) fails Refusal { changes.check(@ledger, 
 // If the disk fails, a change that only restricts is applied anyway, and this still fails. No other
 // change is accepted until that one has been saved.
 pub fn Books.commit(edit self, change: Change, user: Int?) fails Refusal | error.Error {
+  // Just this change is applied, once it has been checked and, unless it only restricts, saved.
+  claim before changes.apply(_, applied) {
+    applied == change
+      and changes.check(change: change) returned _
+      and (change is :withdraw(_) | :end_job(_, :failed(_, _)) or is_saved(change))
+  }
+
+  claim if succeeds {
+    changes.apply called and is_saved(change) and @unsaved.is_empty()
+  }
+
+  // A withdrawal that isn't refused takes effect, whatever the disk does.
+  claim if change is :withdraw(_) { changes.apply called or changes.check failed _ }
+
   changes.check(@ledger, change)
   record = bytes.encode(Entry { at: Clock.now(), user, change })
   if change.only_restricts() {
@@ -78,6 +92,13 @@ pub fn Books.commit(edit self, change: Change, user: Int?) fails Refusal | error
   }
 }
 
+// Whether the journal has accepted an entry for the change.
+spec fn is_saved(change: Change) -> Bool {
+  any bytes.encode<Entry>(entry) returned record {
+    entry.change == change and wal.BlockingLog.append(record: record) returned _
+  }
+}
+
 fn Books.apply(edit self, change: Change) {
   changes.apply(edit @ledger, change)
   changed.wake_all()
@@ -85,6 +106,11 @@ fn Books.apply(edit self, change: Change) {
 
 // Saves the changes that the disk refused earlier.
 pub fn Books.catch_up(edit self) fails error.Error {
+  claim if succeeds { @unsaved.is_empty() }
+  claim every record in old @unsaved {
+    wal.BlockingLog.append(record: record) returned _ or any left in @unsaved { left == record }
+  }
+
   _ = @journal.repair()  // If this doesn't work, an append says why.
   while @unsaved.first() is some(record) {
     @journal.append(record)
@@ -114,6 +140,11 @@ fn Books.stored(self, file: FileId) -> Stored {
 }
 
 pub fn Books.hand_out(edit self, handout: Handout) -> CopyId fails Refusal | error.Error {
+  claim if succeeds { Books.commit(change: :hand_out(handout)) returned _ }
+  claim if succeeds {
+    result == (old @ledger).copies.size and @ledger.copies[result].handout == handout
+  }
+
   id = @ledger.copies.size
   @commit(:hand_out(handout), handout.user)
   id
@@ -140,6 +171,15 @@ pub fn Books.is_withdrawn(self, id: JobId) -> Bool {
 }
 
 pub fn Books.allows(self, work: Work) -> Bool {
+  // No work goes on for a use that isn't permitted now.
+  claim if result and work is :running(id) {
+    @ledger.permits(:output(id), @ledger.jobs[id].order.use)
+  }
+
+  claim if result and work is :sending(id) {
+    @ledger.permits(@ledger.copies[id].handout.file, @ledger.copies[id].handout.use)
+  }
+
   match work {
     :running(id) => @ledger.is_pending(id)
     :sending(id) => not @ledger.copies[id].is_recalled
