@@ -47,6 +47,8 @@ pub fn errors(socket: Path, request: Get) -> Text {
 }
 
 fn download(socket: Path, request: Request, write: fn([u8]) fails io.Error) -> Text {
+  claim if succeeds { last Wire.receive<Reply> returned :done(_) }
+
   var wire = open(socket, request)
   reply = wire.receive<Reply>()
   :sending(size) = reply else return conclude(reply)

@@ -14,6 +14,26 @@ pub fn hand_out(store: Vault, edit wire: Wire, stored: Stored, request: Get, use
   // No byte is sent until the copy is on record.
   claim before Wire.send_bytes(_, _) { Office.hand_out returned _ }
 
+  // The record is of the file that's opened, for the use and the recipient that were asked for.
+  claim before Vault.open_checked(_, file, content) {
+    file == stored.file and content == stored.content
+  }
+
+  claim before Office.hand_out(handout) {
+    handout.file == stored.file
+      and handout.use == names.key(request.use)
+      and handout.recipient == request.recipient
+      and handout.user == user
+  }
+
+  // It's this copy's own recall that cuts the transfer off, and that stops the client keeping it.
+  claim before work.while_allowed(watched, _) {
+    last Office.hand_out returned id and watched == :sending(id)
+  }
+
+  claim before send_copy(_, sent, _, _) { last Office.hand_out returned id and sent == id }
+  claim never uses Wire.send_bytes except [send_copy]
+
   use = names.key(request.use)
   handout = Handout { file: stored.file, use, recipient: request.recipient, user, at: Clock.now() }
   Office.check(:hand_out(handout))
@@ -30,10 +50,13 @@ pub fn hand_out(store: Vault, edit wire: Wire, stored: Stored, request: Get, use
 }
 
 fn send_copy(edit wire: Wire, id: CopyId, file: io.File, size: Size) {
-  // The client is told to keep the copy only if it has just been found not to be recalled.
+  // The client is told to keep the copy only if, once it has all arrived, it's found not to be
+  // recalled.
   claim before Wire.send<Reply>(_, reply) {
-    if reply is :done(_) { last Office.allows returned true }
+    if reply is :done(_) { last Office.allows(:sending(id)) returned true }
   }
+
+  claim before Office.allows(_) { Wire.receive_confirmation returned _ }
 
   wire.send(Reply.sending(size))
   vault.read_in_turns(file, piece => wire.send_bytes(piece))

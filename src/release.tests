@@ -45,10 +45,20 @@ test "a damaged recording isn't handed out" with scenarios {
   })
 }
 
-fn finish_download(edit wire: Wire, size: Size) -> Reply {
-  wire.receive_bytes(size, _ => {})
-  wire.confirm()
-  wire.receive<Reply>()
+// A client that has been told a file's size, and hasn't read any of it yet.
+data Download { wire: Wire, size: Size }
+
+fn Download.start(name: names.Name, use: names.Label) -> Download {
+  var wire = Wire.to_daemon(net.connect_at("socket"))
+  wire.send(protocol.Request.get(Get { name, use, recipient: "Kura" }))
+  :sending(size) = wire.receive<Reply>() else panic("it's permitted")
+  Download { wire, size }
+}
+
+fn Download.finish(edit self) -> Reply {
+  @wire.receive_bytes(@size, _ => {})
+  @wire.confirm()
+  @wire.receive<Reply>()
 }
 
 test "a withdrawal cuts off a slow client, however much it has been sent" with scenarios {
@@ -56,23 +66,42 @@ test "a withdrawal cuts off a slow client, however much it has been sent" with s
     write_file("long.wav", "a".repeat(each(10, 1 << 20)))
     _ = ok("add long long.wav --speaker Mere")
     _ = ok("permit Mere --recording long --use teaching")
-    main_host()
-      .run_function(
-        () => {
-          var wire = Wire.to_daemon(net.connect_at("socket"))
-          wire.send(protocol.Request.get(protocol.Get {
-            name: "long",
-            use: "teaching",
-            recipient: "Kura",
-          }))
+    main_host().run_function(() => {
+      {
+        var download = Download.start("long", "teaching")
+        expect ok("withdraw Mere").contains("recall\tcopy 1\tlong")
+        expect download.finish() fails _
+      } catch e {
+        panic("{e}")
+      }
+    })
+  })
+}
 
-          :sending(size) = wire.receive<Reply>() else panic("it's permitted")
+test "among several downloads, a withdrawal cuts off just the one that it recalls" with scenarios {
+  with_daemon(main.main, () => {
+    share_recordings()
+    withdrawals = ["Mere --use teaching", "Mere --use research", "Hēmi"]
+    recalled = each(0..3)
+    main_host().run_function(() => {
+      {
+        var downloads = [
+          Download.start("story", "teaching"),
+          Download.start("story", "research"),
+          Download.start("song", "teaching"),
+        ]
 
-          expect ok("withdraw Mere").contains("recall\tcopy 1\tlong")
-          expect finish_download(edit wire, size) fails _
-        } catch e {
-          panic("{e}")
+        expect ok("withdraw {withdrawals[recalled]}").contains("recall\tcopy {recalled + 1}\t")
+        for id in 0..3 {
+          if id == recalled {
+            expect downloads[id].finish() fails _
+          } else {
+            expect downloads[id].finish() == :done("handed out as copy {id + 1}\n")
+          }
         }
-      )
+      } catch e {
+        panic("{e}")
+      }
+    })
   })
 }
