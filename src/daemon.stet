@@ -5,10 +5,10 @@ import io
 import net
 import tasks
 import unix
-import ./changes { Permission, Refusal }
+import ./changes { Change, Permission, Refusal }
 import ./consents { Withdrawal }
 import ./ledger { Content, Order }
-import ./names
+import ./names { Label, Name }
 import ./office { Books, Office }
 import ./protocol { Add, Get, Permit, Reply, Request, Run, Wire, Withdraw }
 import ./release
@@ -75,7 +75,59 @@ fn answer(vault: Vault, take client: net.Conn) {
   }
 }
 
+// Whether `keys` are those of the labels that were typed, with none added or left out.
+spec fn are_keys_of(keys: [Text], labels: [Label]) -> Bool {
+  (every label in labels { keys.has(names.key(label)) }) and every key in keys {
+    any label in labels { key == names.key(label) }
+  }
+}
+
+spec fn are_same(texts: [Text], typed: [Name]) -> Bool {
+  texts.size == typed.size and every at, name in typed { texts[at] == name }
+}
+
+// Whether this is the change that the request asks for.
+pub spec fn asks_for(request: Request, change: Change) -> Bool {
+  match request {
+    :add(asked) => change is :add_recording(name, speakers, _)
+      and name == asked.name
+      and are_keys_of(speakers, asked.speakers)
+    :permit(asked) => change is :permit(given)
+      and given.speaker == names.key(asked.speaker)
+      and are_same(given.recordings, asked.recordings)
+      and are_keys_of(given.uses, asked.uses)
+    :withdraw(asked) => change is :withdraw(taken)
+      and taken.speaker == names.key(asked.speaker)
+      and are_same(taken.recordings, asked.recordings)
+      and are_keys_of(taken.uses, asked.uses)
+    :run(asked) => change is :submit(order)
+      and order.name == asked.name
+      and order.use == names.key(asked.use)
+      and are_same(order.inputs, asked.inputs)
+      and order.command == asked.command
+    :cancel(_) => change is :end_job(_, :failed(_, none))
+    else => false
+  }
+}
+
 fn handle(vault: Vault, edit wire: Wire, user: Int) {
+  // A request commits only what it asks for, in the name of the user who sent it. A copy's
+  // record is covered by the claims of `release.hand_out` and `Books.hand_out`.
+  claim before Office.commit(change, asker) {
+    asker == user and last Wire.receive<Request> returned request and asks_for(request, change)
+  } except [Office.hand_out]
+
+  // And it isn't told that its change is done unless the commit succeeded.
+  claim before Wire.send<Reply>(_, reply) {
+    if reply is :done(_) {
+      last Wire.receive<Request> returned request and match request {
+        :withdraw(_) => withdraw returned _
+        :add(_) | :permit(_) | :run(_) | :cancel(_) => Office.commit returned _
+        else => true
+      }
+    }
+  } except [Office.hand_out]
+
   text = match wire.receive<Request>() {
     :add(request) => add(vault, edit wire, request, user)
     :permit(request) => permit(request, user)
@@ -119,6 +171,12 @@ fn permit(request: Permit, user: Int) -> Text {
 }
 
 fn withdraw(vault: Vault, request: Withdraw, user: Int) -> Text {
+  // What's committed, and then reported on, is the withdrawal that was asked for.
+  claim before Office.commit(change, _) { asks_for(:withdraw(request), change) }
+  claim before Office.report(topic) {
+    topic is :withdrawal(reported) and Office.commit(:withdraw(reported)) returned _
+  }
+
   // It's acknowledged only once it's saved, the affected work has ended and the files have moved.
   claim if succeeds { Office.commit returned _ and Vault.set_aside returned _ }
   claim before Vault.set_aside(_, _) { work.wait_for_stopped returned _ }

@@ -7,11 +7,27 @@ import io
 import settings
 import sockets
 import system
+import ./changes
 import ./client
 import ./daemon
+import ./ledger
 import ./names { Label, Name }
+import ./office
 import ./protocol { Labels, Named, Names, Words }
 import ./sandbox
+
+// Nothing in the program gives or takes permission, except a request that asks for just that.
+claim before office.Books.commit(_, change, _) {
+  if change is :permit(_) | :withdraw(_) {
+    any protocol.Wire.receive<protocol.Request> returned request {
+      daemon.asks_for(request, change)
+    }
+  }
+}
+
+// The ledger changes only by a commit, or by replaying the journal of earlier ones.
+claim never uses changes.apply except [office.Books.commit, office.Books.open]
+claim never uses ledger.Ledger.grant except [changes.apply]
 
 // Processes recordings for the uses that their speakers permit.
 type Command =

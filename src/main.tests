@@ -48,6 +48,30 @@ test "a recording permits what all of its speakers do, however their names are t
   })
 }
 
+test "a withdrawal takes back what it names, however that's typed" with scenarios {
+  with_daemon(main, () => {
+    share_recordings()
+    expect ok("withdraw Mere --use Teaching") == "permits\tmere\tstory\tresearch\n"
+
+    _ = ok("permit Hēmi --recording song --use 'kura pō'")
+    expect ok("withdraw ' HE\u{304}MI' --recording song --use RADIO --use 'Kura  Po\u{304}'")
+      == "permits\thēmi\tsong\tteaching\n"
+  })
+}
+
+test "a withdrawal with a misspelling is refused whole" with scenarios {
+  with_daemon(main, () => {
+    share_recordings()
+    before = ok("list")
+    expect run_command("withdraw Hemi") == refused("no recording has a speaker named hemi")
+    expect run_command("withdraw Mere --use research --use teach")
+      == refused("nobody has ever permitted a use named teach")
+    expect run_command("withdraw Mere --recording story --recording Story")
+      == refused("mere isn't a speaker in a recording named Story")
+    expect ok("list") == before
+  })
+}
+
 test "a withdrawal says what the speaker still permits, and outlasts a power cut" with scenarios {
   with_daemon(main, () => {
     share_recordings()

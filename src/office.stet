@@ -140,7 +140,8 @@ fn Books.stored(self, file: FileId) -> Stored {
 }
 
 pub fn Books.hand_out(edit self, handout: Handout) -> CopyId fails Refusal | error.Error {
-  claim if succeeds { Books.commit(change: :hand_out(handout)) returned _ }
+  claim before Books.commit(_, change, _) { change == :hand_out(handout) }
+  claim if succeeds { Books.commit returned _ }
   claim if succeeds {
     result == (old @ledger).copies.size and @ledger.copies[result].handout == handout
   }
