@@ -22,6 +22,9 @@ pub data Options { staff_group: Int?, max_running: Size, confinement: Confinemen
 
 // Serves until the task is canceled.
 pub fn serve(data: Path, socket: Path, options: Options) {
+  // A withdrawal that a crash cut short is finished before anyone can connect.
+  claim before listen(_, _) { Vault.set_aside returned _ }
+
   io.make_private_folders(data)
   if options.confinement.exposing(io.real_path(data)) is some(folder) {
     fail error.other("jobs can read {folder}, so the data folder has to be apart from it")

@@ -5,7 +5,7 @@ import sha256
 import sim
 import tasks
 import server/scenarios {
-  count_files_containing, current_failure, main_host, power_loss, read_file, run_command, wait,
+  main_host, power_loss, read_file, remove_file, run_command, wait, write_file,
 }
 import ./main
 import ./scene { ok, refused, share_recordings, start_daemon, with_daemon }
@@ -84,17 +84,46 @@ fn restart() {
   _ = start_daemon()
 }
 
+// Job 0 makes a clip of Mere's story.
+fn make_clip() {
+  share_recordings()
+  _ = ok("run clip --use teaching --input story -- cat story")
+  _ = ok("wait clip")
+}
+
+test "a start finishes a withdrawal that a crash cut short" with scenarios {
+  with_daemon(main.main, () => {
+    make_clip()
+    _ = ok("run jingle --use radio --input song -- cat song")
+    _ = ok("wait jingle")
+    _ = ok("withdraw Mere")
+    power_loss()
+
+    // This is what a crash leaves between saving the withdrawal and moving its file.
+    remove_file("data/set-aside/0")
+    write_file("data/derived/0", "he kōrero\n")
+    write_file("data/scratch/interrupted/inputs/story", "he kōrero\n")
+
+    _ = start_daemon()
+    expect files_in("set-aside") == "0" and files_in("derived") == "1" and files_in("scratch") == ""
+  })
+}
+
 test "whatever fails, an acknowledged withdrawal holds, and any other can be repeated"
     with scenarios {
   with_daemon(main.main, () => {
-    share_recordings()
-    _ = ok("run clip --use teaching --input story -- cat story")
-    _ = ok("wait clip")
+    make_clip()
     _ = ok("get clip --use teaching --to Kura --out a")
     _ = ok("run lesson --use teaching --input clip -- cat clip")
 
     result = simulate(() => run_command("withdraw Mere"))
     restart()
+
+    // If the withdrawal was saved, the start has finished it, before anyone repeats it.
+    is_saved = ok("list").contains("clip\tset aside")
+    expect (read_file("data/set-aside/0") is not none) == is_saved
+    expect (read_file("data/derived/0") is none) == is_saved
+
     report = if result.exit_code == 0 { result.stdout } else { ok("withdraw Mere") }
     expect report.contains("set aside\tjob 0\tclip") and report.contains("recall\tcopy 1\tclip")
 
