@@ -31,6 +31,8 @@
 - A withdrawal's list includes what earlier ones did to the same recordings, so it can be repeated.
 - If the disk can't save a withdrawal, it holds at once but isn't acknowledged. The daemon keeps
   trying to save it, and grants and releases nothing until it has. A restart before then loses it.
+- If the disk keeps a withdrawal from moving its files, it isn't acknowledged either. The daemon
+  keeps trying to move them, and so does its next start.
 - Permission that's given later reaches outputs that already exist, unless they're set aside.
 - A copy is listed from before its first byte is sent, even if it's then cut off. It's released when
   the daemon tells the client to keep it, and the client saves it a moment later.

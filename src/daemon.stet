@@ -38,7 +38,7 @@ pub fn serve(data: Path, socket: Path, options: Options) {
     _ = tasks.all(
       () => tasks.workers(() => listener.next_client(), client => answer(vault, client)),
       () => runner.run_jobs(vault, options.confinement, options.max_running),
-      keep_saving,
+      () => keep_retrying(vault),
     )
   }
 }
@@ -55,10 +55,26 @@ fn listen(socket: Path, staff_group: Int?) -> net.Conn {
   listener
 }
 
-// Retries any withdrawal that the disk refused, in case nobody repeats it.
-fn keep_saving() {
+// Finishes any withdrawal that the disk interrupted, in case nobody repeats it.
+fn keep_retrying(vault: Vault) {
   while tasks.sleep(5s) is :woke {
-    Office.catch_up() catch e { Log.line("still not saved: {e}") }
+    Office.catch_up() catch e {
+      Log.line("still not saved: {e}")
+      continue
+    }
+
+    if Office.take_postponed_set_aside() {
+      set_files_aside(vault) catch e { Log.line("still not set aside: {e}") }
+    }
+  }
+}
+
+// A job that's being stopped may still leave a file, so this waits for those first.
+fn set_files_aside(vault: Vault) {
+  work.wait_for_stopped()
+  vault.set_aside(id => Office.is_withdrawn(id)) catch e {
+    Office.postpone_set_aside()
+    fail e
   }
 }
 
@@ -192,11 +208,11 @@ fn withdraw(vault: Vault, request: Withdraw, user: Int) -> Text {
   }
 
   Office.commit(:withdraw(withdrawal), user) catch error.Error(e) {
+    Office.postpone_set_aside()
     fail error.other("the withdrawal is in force, but isn't saved yet, so repeat it: {e}")
   }
 
-  work.wait_for_stopped()
-  vault.set_aside(id => Office.is_withdrawn(id)) catch e {
+  set_files_aside(vault) catch e {
     fail error.other(
       "the withdrawal is in force, but its files aren't set aside yet, so repeat it: {e}"
     )

@@ -5,7 +5,7 @@ import sha256
 import sim
 import tasks
 import server/scenarios {
-  main_host, power_loss, read_file, remove_file, run_command, wait, write_file,
+  main_host, power_loss, read_file, remove_file, run_command, set_disk_fault, wait, write_file,
 }
 import ./main
 import ./scene { ok, refused, share_recordings, start_daemon, with_daemon }
@@ -106,6 +106,37 @@ test "a start finishes a withdrawal that a crash cut short" with scenarios {
 
     _ = start_daemon()
     expect files_in("set-aside") == "0" and files_in("derived") == "1" and files_in("scratch") == ""
+  })
+}
+
+test "a withdrawal that the disk interrupted is finished once it recovers, though nobody repeats it"
+    with scenarios {
+  with_daemon(main.main, () => {
+    make_clip()
+    set_disk_fault(each(:full, :error, :error_after(1)))
+    expect run_command("withdraw Mere").exit_code == 3
+    wait(12s)
+
+    set_disk_fault(:ok)
+    wait(1m)
+    expect files_in("set-aside") == "0" and files_in("derived") == ""
+  })
+}
+
+test "a withdrawal whose files can't be moved isn't acknowledged, and they move when they can"
+    with scenarios {
+  with_daemon(main.main, () => {
+    make_clip()
+    write_file("data/set-aside/0/in the way", "")
+    result = run_command("withdraw Mere")
+    expect result.exit_code == 3 and result.stderr.contains("its files aren't set aside yet")
+    expect run_command("get clip --use teaching --to Kura --out a")
+      == refused("permission for clip was withdrawn")
+    wait(12s)
+
+    main_host().run_function(() => io.remove_tree("data/set-aside/0") catch e { panic("{e}") })
+    wait(1m)
+    expect read_file("data/set-aside/0") == "he kōrero\n" and files_in("derived") == ""
   })
 }
 

@@ -36,6 +36,8 @@ pub shared port Office = Books {
   allows,
   is_underway,
   stopping,
+  postpone_set_aside,
+  take_postponed_set_aside,
 }
 
 pub type Books {
@@ -45,6 +47,8 @@ pub type Books {
   underway: Set<Work> = Set(),
   // Each job before this one has been given to the runner, or doesn't need to be.
   unassigned_from: JobId = 0,
+  // The disk kept a withdrawal from moving its files.
+  is_set_aside_postponed: Bool = false,
 }
 
 // Fails if another daemon has the folder.
@@ -194,4 +198,10 @@ pub fn Books.stopping(self) -> List<Work> { @underway.keys().filter(work => not 
 pub fn Books.finish(edit self, work: Work) {
   @underway.swap_remove(work)
   changed.wake_all()
+}
+
+pub fn Books.postpone_set_aside(edit self) { @is_set_aside_postponed = true }
+
+pub fn Books.take_postponed_set_aside(edit self) -> Bool {
+  replace(edit @is_set_aside_postponed, false)
 }
