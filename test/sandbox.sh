@@ -5,7 +5,11 @@ set -eu
 
 mkdir tools
 printf '#!/bin/sh\nexec tr a-z A-Z < "$1"\n' > tools/shout
-chmod +x tools/shout
+
+# A client that a job can run. Its folder is data/scratch/ID/inputs.
+cp "$PROGRAM" tools/consent
+printf '#!/bin/sh\nCONSENT_SOCKET=../../../../socket exec "%s" "$@"\n' "$PWD/tools/consent" > tools/ask
+chmod +x tools/shout tools/ask
 exits 3 consent serve --data tools/data --tools tools
 
 export DAEMON_SECRET=hush
@@ -50,7 +54,29 @@ denied "not permitted\|permission denied" rm -f "$original"
 denied "not permitted" chmod 666 "$original"
 denied "not permitted" sh -c "kill $daemon"
 denied "not permitted\|permission denied" bash -c "exec 3<> /dev/tcp/127.0.0.1/$PORT"
+denied "not permitted\|permission denied" truncate -s 0 "$original"
+denied "not permitted\|permission denied" mv "$original" moved
+denied "not permitted\|permission denied" ln "$other" linked
 denied "no such file" no-such-program
+
+# Through the daemon's socket, a job could ask for any recording. It inherits no connection or file
+# of the daemon's either.
+denied "connecting to the peer isn't allowed" "$PWD/tools/ask" list
+job descriptors bash -c 'for fd in {3..99}; do if true <&$fd; then exit 1; fi; done'
+
+# Nor can it read the ledger, another job's output, or the inputs of one that's running.
+consent permit Tama --recording karakia --use prayer
+consent run neighbour --use prayer --input karakia -- sleep 60
+eventually sh -c 'test -e data/scratch/*/inputs/karakia'
+denied "permission denied" cat "$PWD"/data/scratch/*/inputs/karakia
+consent cancel neighbour
+denied "permission denied" cat "$PWD/data/derived/0"
+denied "permission denied" cat "$PWD/data/ledger.0"
+
+# An original is read-only, and adding the same bytes again doesn't replace it.
+inode=$(stat -c %i "$original")
+consent add retold story.wav --speaker Tama
+test "$(stat -c '%i %a' "$original")" = "$inode 400"
 cmp story.wav "$original"
 test ! -e leak
 test "$(stat -c %a socket data | tr '\n' ' ')" = "700 700 "
@@ -63,6 +89,7 @@ start_daemon --fence fence --staff-group "$(id -g)"
 test "$(stat -c %a socket)" = 660
 job overwrite sh -c 'echo changed > story; cat story | cat'
 cmp story.wav "$original"
+job asking "$PWD/tools/ask" list  # So it was the sandbox that refused this above.
 
 consent run long --use teaching --input story -- sh -c "setsid sleep 60 & echo \$! > '$PWD/pid'; wait"
 eventually test -s pid
