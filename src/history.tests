@@ -1,0 +1,206 @@
+// Whole histories of commands, through the real client and daemon, beside a slow model of the rules
+// in NOTES.md. The model shares no code with the program.
+import random
+import server/scenarios { power_loss, read_file, run_command }
+import ./main
+import ./scene { ok, start_daemon, with_daemon }
+
+const all_uses: List<Text> = ["research", "teaching"]
+const all_speakers: List<Text> = ["hēmi", "mere"]
+
+type Origin = recorded(speakers: List<Text>) | made(use: Text, inputs: List<Text>)
+data ModelFile { origin: Origin, text: Text, is_set_aside: Bool = false }
+data ModelCopy { name: Text, use: Text, recipient: Text, is_recalled: Bool = false }
+
+type Model {
+  files: Map<Text, ModelFile> = Map(),
+  agreed: Set<(Text, Text, Text)> = Set(),
+  copies: List<ModelCopy> = [],
+}
+
+fn Model.permits(self, name: Str, use: Str) -> Bool {
+  match @files[name].origin {
+    :recorded(speakers) => speakers.all(speaker => @agreed.has((speaker, name, use)))
+    :made(_, inputs) => not @files[name].is_set_aside and inputs.all(input => @permits(input, use))
+  }
+}
+
+fn Model.comes_from(self, name: Str, recordings: [Text]) -> Bool {
+  match @files[name].origin {
+    :recorded(_) => recordings.has(name)
+    :made(_, inputs) => inputs.any(input => @comes_from(input, recordings))
+  }
+}
+
+fn Model.recordings_of(self, speaker: Str) -> List<Text> {
+  @files.keys().filter(name => @files[name].origin is :recorded(speakers) and speakers.has(speaker))
+}
+
+fn pick(edit rng: random.Rng, names: [Text]) -> Text { names[rng.below(names.size)] }
+
+fn pick_some(edit rng: random.Rng, names: [Text]) -> List<Text> {
+  var picked = List<Text>()
+  for name in names {
+    if rng.below(2) == 0 { picked.push(name) }
+  }
+
+  picked
+}
+
+// One of the ways in which staff might type a speaker or a use.
+fn typed(edit rng: random.Rng, label: Str) -> Text {
+  pick(edit rng, [label, label.upper_ascii(), "' {label.replace("ē", "e\u{304}")} '"])
+}
+
+// Each of these methods runs a command, takes the same step in the model, and compares the two.
+fn Model.add(edit self, edit rng: random.Rng, name: Str, speakers: [Text]) {
+  text = "{name}\n"
+  scenarios.write_file("upload", text)
+  var command = "add {name} upload"
+  for speaker in speakers { command.add(" --speaker {typed(edit rng, speaker)}") }
+  _ = ok(command)
+  @files[name] = ModelFile { origin: :recorded(speakers), text }
+}
+
+fn wishes(edit rng: random.Rng, speaker: Str, recordings: [Text], uses: [Text]) -> Text {
+  var words = typed(edit rng, speaker)
+  for name in recordings { words.add(" --recording {name}") }
+  for use in uses { words.add(" --use {typed(edit rng, use)}") }
+  words
+}
+
+fn Model.permit(edit self, edit rng: random.Rng, speaker: Str, recordings: [Text], uses: [Text]) {
+  _ = ok("permit {wishes(edit rng, speaker, recordings, uses)}")
+  for name in recordings {
+    for use in uses { @agreed.add((speaker, name, use)) }
+  }
+}
+
+fn Model.run(edit self, edit rng: random.Rng, name: Str, use: Str, inputs: [Text]) {
+  options = inputs.map(input => "--input {input}").join(" ")
+  result =
+    run_command("run {name} --use {typed(edit rng, use)} {options} -- cat {inputs.join(" ")}")
+  is_permitted = inputs.all(input => @permits(input, use))
+  expect result.exit_code == if is_permitted { 0 } else { 1 }
+  if not is_permitted { return }
+
+  _ = ok("wait {name}")
+  text = inputs.map(input => copy @files[input].text).join("")
+  @files[name] = ModelFile { origin: :made(use, inputs), text }
+}
+
+fn Model.get(edit self, edit rng: random.Rng, name: Str, use: Str, recipient: Str) {
+  result = run_command("get {name} --use {typed(edit rng, use)} --to {recipient} --out {recipient}")
+  if @permits(name, use) {
+    expect result.exit_code == 0 and read_file(recipient) == @files[name].text
+    @copies.push(ModelCopy { name, use, recipient })
+  } else {
+    expect result.exit_code == 1 and read_file(recipient) is none
+  }
+}
+
+fn Model.withdraw(edit self, edit rng: random.Rng, speaker: Str, recordings: [Text], uses: [Text]) {
+  report = ok("withdraw {wishes(edit rng, speaker, recordings, uses)}")
+
+  covered = @recordings_of(speaker).filter(name => recordings.is_empty() or recordings.has(name))
+  for name in covered {
+    for use in all_uses {
+      if uses.is_empty() or uses.has(use) { @agreed.swap_remove((speaker, name, use)) }
+    }
+  }
+
+  var expected = covered.map(name => "permits {speaker} {name}"), job = 0
+  for name in @files.keys() {
+    :made(use, _) = @files[name].origin else continue
+    if not @permits(name, use) {
+      @files[name].is_set_aside = true
+      if @comes_from(name, covered) { expected.push("set aside job {job} {name}") }
+    }
+
+    file = @files[name]
+    (here, not_here) = if file.is_set_aside {
+      ("set-aside", "derived")
+    } else {
+      ("derived", "set-aside")
+    }
+
+    expect read_file("data/{here}/{job}") == file.text
+      and read_file("data/{not_here}/{job}") is none
+    job += 1
+  }
+
+  for id in 0..@copies.size {
+    ModelCopy { name, use, .. } = @copies[id]
+    if not @permits(name, use) { @copies[id].is_recalled = true }
+    if @copies[id].is_recalled and @comes_from(name, covered) {
+      expected.push("recall copy {id + 1} {name}")
+    }
+  }
+
+  expect first_columns(report, 3) == expected
+}
+
+fn first_columns(report: Str, count: Size) -> List<Text> {
+  report.lines().map(line => line.split('\t').list().first_items(count).join(" "))
+}
+
+fn Model.compare_lists(self) {
+  expect first_columns(ok("list"), 3) == @files.map((name, file) => {
+    state = if file.origin is :recorded(_) {
+      "original"
+    } else if file.is_set_aside {
+      "set aside"
+    } else {
+      "ready"
+    }
+
+    uses = all_uses.filter(use => @permits(name, use))
+    if uses.is_empty() { "{name} {state} (no uses)" } else { "{name} {state} {uses.join(", ")}" }
+  })
+
+  var copies = List<Text>()
+  for id, each in @copies {
+    state = if each.is_recalled { "recall" } else { "permitted" }
+    copies.push("{state} copy {id + 1} {each.name} {each.use} {each.recipient}")
+  }
+
+  expect first_columns(ok("copies"), 5) == copies
+}
+
+test "any history of commands and power cuts hands out, sets aside and lists what the model does" (
+  seed: u16,
+) with scenarios {
+  set_time_limit(120s)
+  with_daemon(main.main, () => {
+    var rng = random.new(seed), model = Model {}
+    model.add(edit rng, "story", ["mere"])
+    model.add(edit rng, "song", ["hēmi"])
+    model.add(edit rng, "duet", all_speakers)
+    model.permit(edit rng, "mere", ["story", "duet"], all_uses)
+
+    for step in 0..40 {
+      speaker = pick(edit rng, all_speakers)
+      theirs = model.recordings_of(speaker)
+      use = pick(edit rng, all_uses)
+      names: List<Text> = [pick(edit rng, model.files.keys()), pick(edit rng, model.files.keys())]
+      match rng.below(16) {
+        0..=4 => {
+          recordings = theirs[rng.below(2)..]
+          model.permit(edit rng, speaker, recordings, [use])
+        }
+        5..=9 => model.run(edit rng, "made-{step}", use, names)
+        10..=12 => model.get(edit rng, names[0], use, "Kura-{step}")
+        13 | 14 => {
+          (recordings, uses) = (pick_some(edit rng, theirs), pick_some(edit rng, all_uses))
+          model.withdraw(edit rng, speaker, recordings, uses)
+        }
+        else => {
+          power_loss()
+          _ = start_daemon()
+        }
+      }
+
+      model.compare_lists()
+    }
+  })
+}
