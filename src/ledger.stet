@@ -274,6 +274,19 @@ pub fn Ledger.withdraw(edit self, withdrawal: Withdrawal) {
       == (each.is_recalled or not @permits(each.handout.file, each.handout.use))
   }
 
+  // All that it withdraws or recalls comes from a recording that it's about, so its list has them.
+  claim every id, job in old @jobs {
+    if @jobs[id].is_withdrawn and not job.is_withdrawn {
+      reaches(withdrawal, @consents, @jobs, :output(id))
+    }
+  }
+
+  claim every id, each in old @copies {
+    if @copies[id].is_recalled and not each.is_recalled {
+      reaches(withdrawal, @consents, @jobs, each.handout.file)
+    }
+  }
+
   @consents.withdraw(withdrawal)
 
   // A job comes after its sources, so one pass reaches all that was made from a withdrawn file.
@@ -281,6 +294,12 @@ pub fn Ledger.withdraw(edit self, withdrawal: Withdrawal) {
     invariant every at, job in old @jobs {
       @jobs[at].is_withdrawn
         == (job.is_withdrawn or (at < id and is_affected(@consents, @jobs, job)))
+    }
+
+    invariant every at, job in old @jobs {
+      if @jobs[at].is_withdrawn and not job.is_withdrawn {
+        any name in job.recordings { is_about(withdrawal, @consents, name) }
+      }
     }
 
     if has_lost_permission(@consents, @jobs, @jobs[id]) { @jobs[id].is_withdrawn = true }
@@ -299,6 +318,19 @@ fn has_lost_permission(consents: Consents, jobs: [Job], job: Job) -> Bool {
 }
 
 spec fn is_named(names: [Text], name: Text) -> Bool { names.size == 0 or names.has(name) }
+
+pub spec fn is_about(withdrawal: Withdrawal, consents: Consents, recording: Text) -> Bool {
+  consents.speaks_in(withdrawal.speaker, recording) and is_named(withdrawal.recordings, recording)
+}
+
+// Whether the file is a recording that the withdrawal is about, or was made from one.
+pub spec fn reaches(withdrawal: Withdrawal, consents: Consents, jobs: [Job], file: FileId) -> Bool {
+  match file {
+    :recording(name) => is_about(withdrawal, consents, name)
+    :output(id) => id < jobs.size
+      and any name in jobs[id].recordings { is_about(withdrawal, consents, name) }
+  }
+}
 
 spec fn is_affected(consents: Consents, jobs: [Job], job: Job) -> Bool {
   (any recording in job.recordings { not consents.permits(recording, job.order.use) })

@@ -2,7 +2,7 @@
 import json
 import ./changes
 import ./consents { Grant, Withdrawal }
-import ./ledger { FileId, HandedOut, Handout, Job, Ledger }
+import ./ledger { FileId, Handout, Job, Ledger, is_about, reaches }
 
 pub type Topic =
   | everything
@@ -14,7 +14,7 @@ pub type Topic =
 pub fn write(ledger: Ledger, topic: Topic) -> Text {
   match topic {
     :everything => list(ledger)
-    :copies => copies(ledger, _ => true)
+    :copies => copies(ledger, ids_below(ledger.copies.size))
     :file(name) => show(ledger, changes.find(ledger, name))
     :wishes(speaker, recordings) => wishes(ledger, speaker, recordings)
     :withdrawal(withdrawal) => after_withdrawal(ledger, withdrawal)
@@ -72,21 +72,52 @@ fn wishes(ledger: Ledger, speaker: Str, recordings: [Text]) -> Text {
     .join("")
 }
 
+fn after_withdrawal(ledger: Ledger, withdrawal: Withdrawal) -> Text {
+  affected = affected_by(ledger, withdrawal)
+  var report = wishes(ledger, withdrawal.speaker, affected.recordings.keys())
+  for id in affected.jobs {
+    job = ledger.jobs[id]
+    report.add("{state_of(job)}\tjob {id}\t{job.order.name}\n")
+  }
+
+  report + copies(ledger, affected.copies)
+}
+
+data Affected { recordings: Set<Text>, jobs: List<Int>, copies: List<Int> }
+
 // This describes where the speaker's recordings stand, and not what just changed. So if an
 // acknowledgment is lost, asking again gives the same list.
-fn after_withdrawal(ledger: Ledger, withdrawal: Withdrawal) -> Text {
-  recordings = recordings_of(ledger, withdrawal)
-  var report = wishes(ledger, withdrawal.speaker, recordings.keys())
-  for id, job in ledger.jobs {
-    if job.outcome is some(:failed(_, none)) { continue }  // It left nothing to set aside.
-    if job.is_withdrawn and comes_from(ledger, :output(id), recordings) {
-      report.add("{state_of(job)}\tjob {id}\t{job.order.name}\n")
+fn affected_by(ledger: Ledger, withdrawal: Withdrawal) -> Affected {
+  // A job that failed and left nothing to set aside is the only thing that's left out.
+  claim every id, job in ledger.jobs {
+    if job.is_withdrawn and reaches(withdrawal, ledger.consents, ledger.jobs, :output(id)) {
+      result.jobs.has(id) or job.outcome is some(:failed(_, none))
     }
   }
 
-  report
-    + copies(ledger, each => each.is_recalled and comes_from(ledger, each.handout.file, recordings))
+  claim every id, each in ledger.copies {
+    if each.is_recalled and reaches(withdrawal, ledger.consents, ledger.jobs, each.handout.file) {
+      result.copies.has(id)
+    }
+  }
+
+  recordings = recordings_of(ledger, withdrawal)
+  withdrawn = ids_below(ledger.jobs.size).filter(id => {
+    job = ledger.jobs[id]
+    job.is_withdrawn
+      and job.outcome is not some(:failed(_, none))
+      and comes_from(ledger, :output(id), recordings)
+  })
+
+  recalled = ids_below(ledger.copies.size).filter(id => {
+    each = ledger.copies[id]
+    each.is_recalled and comes_from(ledger, each.handout.file, recordings)
+  })
+
+  Affected { recordings, jobs: withdrawn, copies: recalled }
 }
+
+fn ids_below(count: Size) -> List<Int> { List.filled_by(count, id => id) }
 
 fn comes_from(ledger: Ledger, file: FileId, recordings: Set<Text>) -> Bool {
   match file {
@@ -95,10 +126,10 @@ fn comes_from(ledger: Ledger, file: FileId, recordings: Set<Text>) -> Bool {
   }
 }
 
-fn copies(ledger: Ledger, is_included: fn(HandedOut) -> Bool) -> Text {
+fn copies(ledger: Ledger, ids: [Int]) -> Text {
   var report = ""
-  for id, each in ledger.copies {
-    if not is_included(each) { continue }
+  for id in ids {
+    each = ledger.copies[id]
     Handout { file, use, recipient, user, at } = each.handout
     state = if each.is_recalled { "recall" } else { "permitted" }
     report.add(
@@ -110,6 +141,10 @@ fn copies(ledger: Ledger, is_included: fn(HandedOut) -> Bool) -> Text {
 }
 
 fn recordings_of(ledger: Ledger, withdrawal: Withdrawal) -> Set<Text> {
+  claim every name: Text {
+    if is_about(withdrawal, ledger.consents, name) { result.has(name) }
+  }
+
   if not withdrawal.recordings.is_empty() { return Set.of(withdrawal.recordings) }
   Set.of(
     ledger.originals.keys().filter(name => ledger.consents.speaks_in(withdrawal.speaker, name))
