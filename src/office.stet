@@ -140,6 +140,8 @@ pub fn Books.find_job(self, name: Str) -> JobId fails Refusal { changes.find_job
 pub fn Books.check_made(self, id: JobId) fails Refusal { changes.check_made(@ledger.jobs[id]) }
 
 fn Books.stored(self, file: FileId) -> Stored {
+  claim result.file == file and @ledger.content_of(file) == result.content
+
   Stored { file, content: @ledger.content_of(file) else panic("it was found to have content") }
 }
 
@@ -159,6 +161,12 @@ pub fn Books.hand_out(edit self, handout: Handout) -> CopyId fails Refusal | err
 pub data Assignment { id: JobId, command: List<Text>, inputs: Map<Text, Stored> }
 
 pub fn Books.next_job(edit self) -> Assignment? {
+  // Only a pending job is run, and it's given no file but its sources.
+  claim if result is some(assigned) {
+    @ledger.is_pending(assigned.id)
+      and every _, input in assigned.inputs { @ledger.jobs[assigned.id].sources.has(input.file) }
+  }
+
   while @ledger.jobs.get(@unassigned_from) is some(job) {
     id = @unassigned_from
     @unassigned_from += 1

@@ -18,6 +18,15 @@ pub fn run_jobs(store: Vault, confinement: Confinement, max_running: Size) {
 }
 
 fn run_job(store: Vault, confinement: Confinement, job: Assignment) {
+  // It opens no stored file but the job's inputs, and what it makes is kept as that job's, under
+  // that job's restrictions.
+  claim before Vault.open_checked(_, file, content) {
+    any _, input in job.inputs { input.file == file and input.content == content }
+  }
+
+  claim before Vault.keep_output(_, id, _) { id == job.id }
+  claim before Office.commit(change, _) { change is :end_job(id, _) and id == job.id }
+
   store.with_scratch(scratch => {
     outcome = make_output(store, confinement, job, scratch)
 
