@@ -201,7 +201,12 @@ pub fn Books.allows(self, work: Work) -> Bool {
 
 pub fn Books.begin(edit self, work: Work) { @underway.add(work) }
 pub fn Books.is_underway(self, work: Work) -> Bool { @underway.has(work) }
-pub fn Books.stopping(self) -> List<Work> { @underway.keys().filter(work => not @allows(work)) }
+
+pub fn Books.stopping(self) -> List<Work> {
+  claim every work in @underway { result.has(work) == not @allows(work) }
+
+  @underway.keys().filter(work => not @allows(work))
+}
 
 pub fn Books.finish(edit self, work: Work) {
   @underway.swap_remove(work)

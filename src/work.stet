@@ -16,6 +16,11 @@ pub fn while_allowed<R: Owned, E>(work: Work, steps: fn() -> R fails E) -> R {
 
 // Waits until all the work that's no longer allowed has ended.
 pub fn wait_for_stopped() {
+  claim if succeeds {
+    last Office.stopping returned stopping
+      and every work in stopping { Office.is_underway(work) returned false }
+  }
+
   stopping = Office.stopping()
   if not office.changed.wait_until(
     forever,
