@@ -48,3 +48,5 @@
 - `get` refuses to replace a file, and saves the copy so that only its user can read it.
 - The daemon drops a client that stalls for ten minutes, or whose request is over 16 MiB. Neither
   limits a recording's size or a `wait`.
+- The daemon won't start if its journal has a whole entry that it can't replay, since that might be a
+  withdrawal.

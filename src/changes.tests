@@ -42,6 +42,10 @@ test "only a job that made nothing gives its name up" {
   make(edit ledger, order("clip", "teaching", ["story"]))
   make(edit ledger, :end_job(1, :made(content)))
   expect check(ledger, order("clip", "teaching", ["story"])) fails :name_taken("clip")
+
+  // A list of copies to recall names the file, so that name mustn't come to mean another.
+  make(edit ledger, :withdraw(Withdrawal { speaker: "mere" }))
+  expect check(ledger, :add_recording("clip", ["tama"], content)) fails :name_taken("clip")
 }
 
 test "a job that finishes just after a withdrawal makes nothing" {

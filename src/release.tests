@@ -45,6 +45,19 @@ test "a damaged recording isn't handed out" with scenarios {
   })
 }
 
+test "a damaged recording isn't given to a job, or shared with a new one, or overwritten"
+    with scenarios {
+  with_daemon(main.main, () => {
+    share_recordings()
+    original = "data/originals/{codec.hex(sha256.sha256("he waiata\n"))}"
+    write_file(original, "he waiatA\n")
+    _ = ok("run clip --use radio --input song -- cat song")
+    expect run_command("wait clip").stderr.contains("is damaged")
+    expect run_command("add encore song.wav --speaker Hēmi").stderr.contains("is damaged")
+    expect not ok("list").contains("encore") and read_file(original) == "he waiatA\n"
+  })
+}
+
 // A client that has been told a file's size, and hasn't read any of it yet.
 data Download { wire: Wire, size: Size }
 
