@@ -80,6 +80,13 @@ pub fn Books.commit(edit self, change: Change, user: Int?) fails Refusal | error
     changes.apply called and is_saved(change) and @unsaved.is_empty()
   }
 
+  // Nobody's yes is recorded unless this change gives it and is saved, and none that it takes back
+  // is left.
+  claim every grant in @ledger.consents.grants {
+    ((old @ledger).consents.grants.has(grant) or (succeeds and changes.gives(change, grant)))
+      and (not changes.takes_back(change, grant) or changes.check failed _)
+  }
+
   // A withdrawal that isn't refused takes effect, whatever the disk does.
   claim if change is :withdraw(_) { changes.apply called or changes.check failed _ }
 
