@@ -1,7 +1,7 @@
-import server/scenarios { main_host, power_loss, start_command }
+import server/scenarios { main_host, power_loss, read_file_bytes, start_command, write_file }
 import ./consents { Withdrawal }
 import ./main
-import ./scene { share_recordings, with_daemon }
+import ./scene { ok, share_recordings, with_daemon }
 
 // Skipping the entry would be unsafe, since it might be a withdrawal.
 test "the daemon won't start from a journal with an entry that it can't replay" with scenarios {
@@ -21,4 +21,26 @@ test "the daemon won't start from a journal with an entry that it can't replay" 
 fn append_to_journal(record: [u8]) {
   var journal = wal.open_blocking("data", "ledger", _ => true)
   journal.append(record)
+}
+
+const journal_files: List<Text> = ["data/ledger.0", "data/ledger.1"]
+
+test "the daemon won't start from a journal whose last withdrawal is damaged" with scenarios {
+  with_daemon(main.main, () => {
+    share_recordings()
+    _ = ok("withdraw Mere")
+    power_loss()
+
+    for path in journal_files {
+      var contents = read_file_bytes(path) else panic("the daemon made it")
+      at = contents.find_last('m') else continue
+      contents[at] = 'n'
+      write_file(path, contents)
+    }
+
+    // The first start cuts the damage off, so the second finds a journal that's only short.
+    for _ in 0..2 {
+      expect start_command("serve --data data").wait_for_exit(1m) == 3
+    }
+  })
 }
