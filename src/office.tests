@@ -1,4 +1,7 @@
-import server/scenarios { main_host, power_loss, read_file_bytes, start_command, write_file }
+import random
+import server/scenarios {
+  becomes_true, main_host, power_loss, read_file_bytes, remove_file, start_command, write_file,
+}
 import ./consents { Withdrawal }
 import ./main
 import ./scene { ok, share_recordings, with_daemon }
@@ -41,6 +44,52 @@ test "the daemon won't start from a journal whose last withdrawal is damaged" wi
     // The first start cuts the damage off, so the second finds a journal that's only short.
     for _ in 0..2 {
       expect start_command("serve --data data").wait_for_exit(1m) == 3
+    }
+  })
+}
+
+type Damage = flipped_bit | zeroed_end | cut_short | removed
+
+fn damage_file(edit rng: random.Rng, path: Str, damage: Damage) {
+  var contents = read_file_bytes(path) else panic("the daemon made it")
+
+  // The file ends in zeros, which are room for later entries.
+  last = contents.find_last_where(byte => byte != 0) else return
+  at = rng.below(last + 1)
+  match damage {
+    :flipped_bit => contents[at] ^= 1
+    :zeroed_end => for later in at..=last { contents[later] = 0 }
+    :cut_short => contents.truncate(at)
+    :removed => return remove_file(path)
+  }
+
+  write_file(path, contents)
+}
+
+test "however the journal is damaged, a daemon that starts has every withdrawal and copy" (
+  seed: u16,
+  damage: Damage,
+  ends_with_copy: Bool,
+) with scenarios {
+  set_time_limit(120s)
+  with_daemon(main.main, () => {
+    share_recordings()
+    _ = ok("get story --use teaching --to Kura --out a")
+    _ = ok("withdraw Mere --use teaching")
+    if ends_with_copy { _ = ok("get song --use radio --to Kura --out b") }
+    before = ok("list") + ok("copies")
+    power_loss()
+
+    var rng = random.new(seed)
+    for path in journal_files {
+      if rng.below(3) > 0 { damage_file(edit rng, path, damage) }
+    }
+
+    daemon = start_command("serve --data data")
+    if becomes_true(1m, () => daemon.stderr().contains("listening")) {
+      expect ok("list") + ok("copies") == before
+    } else {
+      expect daemon.exit_code() == 3
     }
   })
 }
