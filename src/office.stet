@@ -7,6 +7,7 @@ import server/wal
 import ./changes { Change, Refusal }
 import ./ledger { Content, CopyId, FileId, Handout, JobId, Ledger }
 import ./reports
+import ./tally { Tally }
 
 // `user` is the Unix user who asked for the change.
 data Entry { at: Moment, user: Int?, change: Change }
@@ -43,6 +44,8 @@ pub shared port Office = Books {
 pub type Books {
   ledger: Ledger,
   journal: wal.BlockingLog,
+  entry_count: Int,
+  tally: Tally,
   unsaved: Deque<List<u8>> = Deque(),
   underway: Set<Work> = Set(),
   // Each job before this one has been given to the runner, or doesn't need to be.
@@ -51,17 +54,18 @@ pub type Books {
   is_set_aside_postponed: Bool = false,
 }
 
-// Fails if another daemon has the folder.
+// Fails if another daemon has the folder, or the journal has lost a withdrawal or a copy.
 pub fn Books.open(folder: Path) -> Books {
-  var ledger = Ledger.new()
+  var ledger = Ledger.new(), entry_count = 0
   journal = wal.open_blocking(folder, "ledger", record => {
     entry = bytes.try_decode<Entry>(record) else return false
     changes.check(ledger, entry.change) catch _ { return false }
     changes.apply(edit ledger, entry.change)
+    entry_count += 1
     true
   })
 
-  Books { ledger, journal }
+  Books { ledger, journal, entry_count, tally: Tally.open(folder, entry_count) }
 }
 
 pub fn Books.check(self, change: Change) fails Refusal { changes.check(@ledger, change) }
@@ -90,6 +94,14 @@ pub fn Books.commit(edit self, change: Change, user: Int?) fails Refusal | error
   // A withdrawal that isn't refused takes effect, whatever the disk does.
   claim if change is :withdraw(_) { changes.apply called or changes.check failed _ }
 
+  // The loss of any other entry releases nothing, but these two have to be tallied once they're
+  // saved.
+  claim if succeeds and change is :withdraw(_) | :hand_out(_) {
+    Tally.note(entries: @entry_count) returned _
+  }
+
+  claim before Tally.note(_, _) { is_saved(change) }
+
   changes.check(@ledger, change)
   record = bytes.encode(Entry { at: Clock.now(), user, change })
   if change.only_restricts() {
@@ -98,9 +110,11 @@ pub fn Books.commit(edit self, change: Change, user: Int?) fails Refusal | error
     @catch_up()
   } else {
     @catch_up()
-    @journal.append(record)
+    @save(record)
     @apply(change)
   }
+
+  if change is :withdraw(_) | :hand_out(_) { @tally.note(@entry_count) }
 }
 
 // Whether the journal has accepted an entry for the change.
@@ -108,6 +122,11 @@ spec fn is_saved(change: Change) -> Bool {
   any bytes.encode<Entry>(entry) returned record {
     entry.change == change and wal.BlockingLog.append(record: record) returned _
   }
+}
+
+fn Books.save(edit self, record: [u8]) {
+  @journal.append(record)
+  @entry_count += 1
 }
 
 fn Books.apply(edit self, change: Change) {
@@ -124,7 +143,7 @@ pub fn Books.catch_up(edit self) fails error.Error {
 
   _ = @journal.repair()  // If this doesn't work, an append says why.
   while @unsaved.first() is some(record) {
-    @journal.append(record)
+    @save(record)
     _ = @unsaved.pop_front()
   }
 }

@@ -48,6 +48,19 @@ test "the daemon won't start from a journal whose last withdrawal is damaged" wi
   })
 }
 
+test "a data folder with no tally still opens" with scenarios {
+  with_daemon(main.main, () => {
+    share_recordings()
+    _ = ok("withdraw Mere")
+    before = ok("list")
+    power_loss()
+
+    for path in ["data/tally.0", "data/tally.1"] { remove_file(path) }
+    _ = scene.start_daemon()
+    expect ok("list") == before
+  })
+}
+
 type Damage = flipped_bit | zeroed_end | cut_short | removed
 
 fn damage_file(edit rng: random.Rng, path: Str, damage: Damage) {

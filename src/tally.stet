@@ -1,0 +1,31 @@
+// How many entries the journal had at the latest withdrawal or copy. A journal that has lost its
+// end looks just like one whose last write was torn by a power cut, so this is kept in files of its
+// own.
+import error
+import server/wal
+
+pub unique type Tally { log: wal.BlockingLog }
+
+// Fails if the journal once had more entries than the `replayed` that it has now.
+pub fn Tally.open(folder: Path, replayed: Int) -> Tally {
+  var noted = 0
+  log = wal.open_blocking(folder, "tally", record => {
+    noted = record.to_int() else return false
+    true
+  })
+
+  if replayed < noted {
+    fail error.other(
+      "the ledger has only {replayed} of its {noted} entries, and has lost a withdrawal or a copy"
+    )
+  }
+
+  Tally { log }
+}
+
+pub fn Tally.note(edit self, entries: Int) {
+  claim if succeeds { wal.BlockingLog.append returned _ }
+
+  _ = @log.repair()  // If this doesn't work, the append says why.
+  @log.append("{entries}")
+}
