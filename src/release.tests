@@ -1,7 +1,9 @@
 import codec
 import net
 import sha256
-import server/scenarios { main_host, read_file, run_command, write_file }
+import server/scenarios {
+  main_host, read_file, run_command, set_disk_fault, start_command, wait, write_file,
+}
 import ./main
 import ./protocol
 import ./scene { ok, refused, share_recordings, with_daemon }
@@ -33,6 +35,20 @@ test "a copy never replaces a file" with scenarios {
     share_recordings()
     expect run_command("get story --use teaching --to Kura --out song.wav").exit_code == 3
     expect read_file("song.wav") == "he waiata\n" and ok("copies") == ""
+  })
+}
+
+test "nor does a copy replace a file that appears while it's on its way" with scenarios {
+  with_daemon(main.main, () => {
+    share_recordings()
+    set_disk_fault(:slow(1s))
+    client = start_command("get story --use teaching --to Kura --out a")
+    wait(500ms)
+    expect read_file("a") is none
+    write_file("a", "notes")
+
+    expect client.wait_for_exit(1m) == 3
+    expect read_file("a") == "notes"
   })
 }
 
