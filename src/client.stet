@@ -1,5 +1,6 @@
 // The staff's end of the socket. Each function returns the text to print.
 import error
+import file_changes
 import file_details
 import io
 import net
@@ -31,12 +32,25 @@ pub fn add(socket: Path, name: Name, speakers: Labels, path: Path) -> Text {
   conclude(wire.receive<Reply>())
 }
 
-// The copy gets its name only once the daemon has released it.
-pub fn get(socket: Path, request: Get, out: Path) -> Text {
-  if io.stat_no_follow(out) is not none { fail io.error(out, :exists) }
-  var receipt = ""
-  io.save_with(out, write => { receipt = download(socket, :get(request), write) })
-  receipt
+// The copy gets its name only once the daemon has released it, and only if that name is still free.
+pub fn get(socket: Path, request: Get, out: Setting) -> Text {
+  // This keeps a copy that can't be saved from being listed as handed out.
+  if io.stat_no_follow("{out}") is not none { fail io.error("{out}", :exists) }
+
+  // Check warns that this folder isn't in the limits. The runtime does allow it, to save `out`.
+  folder = io.Folder.open_to_edit("{out.parent_folder()}")
+  name: Str = out.cut_last('/').1 else out
+  options = file_changes.SaveOptions { overwrite: :nothing }
+  file_changes.with_uncommitted_file_in(folder, name, options, pending => {
+    var size = 0
+    receipt = download(socket, :get(request), piece => {
+      pending.file.write_at(size, piece) catch reason { fail folder.error(name, reason) }
+      size += piece.size
+    })
+
+    pending.commit()
+    receipt
+  })
 }
 
 // Errors may quote a recording, so the daemon hands them out as it does any other copy.

@@ -145,7 +145,7 @@ fn run(command: Command) -> Text {
     :errors(name, Errors { use, to }) =>
       client.errors(socket(), protocol.Get { name, use, recipient: to })
     :get(name, Get { use, to, out }) =>
-      client.get(socket(), protocol.Get { name, use, recipient: to }, out.path())
+      client.get(socket(), protocol.Get { name, use, recipient: to }, out.setting())
     :copies => client.ask(socket(), :copies)
     :show(name) => client.ask(socket(), :show(Named { name }))
     :list => client.ask(socket(), :list)

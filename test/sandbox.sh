@@ -42,6 +42,11 @@ job loud "$PWD/tools/shout" story
 consent get loud --use teaching --to Kura --out loud.txt
 test "$(cat loud.txt)" = "HE KORERO"
 
+# The program's limits let it save a copy in any folder.
+mkdir elsewhere
+consent get loud --use teaching --to Kura --out "$PWD/elsewhere/loud.txt"
+test "$(stat -c %a elsewhere/loud.txt) $(ls -A elsewhere)" = "600 loud.txt"
+
 job variables env
 consent get variables --use teaching --to tester --out variables.txt
 exits 1 grep -e DAEMON_SECRET -e CONSENT_SOCKET variables.txt
