@@ -1,6 +1,7 @@
 import codec
 import net
 import sha256
+import tasks
 import server/scenarios {
   main_host, read_file, run_command, set_disk_fault, start_command, wait, write_file,
 }
@@ -132,5 +133,30 @@ test "among several downloads, a withdrawal cuts off just the one that it recall
         panic("{e}")
       }
     })
+  })
+}
+
+test "no copy appears after a withdrawal is acknowledged, though its client is slow"
+    with scenarios {
+  with_daemon(main.main, () => {
+    share_recordings()
+    set_disk_fault(:slow(100ms))
+    client = start_command("get story --use teaching --to Kura --out a")
+    wait(225ms)  // It has just been told to keep the copy.
+    client.signal(:stop)
+
+    (was_there, _) = tasks.all(
+      () => {
+        _ = ok("withdraw Mere")
+        read_file("a") is not none
+      },
+      () => {
+        wait(5s)
+        client.signal(:cont)
+      },
+    )
+
+    expect (client.wait_for_exit(1m) == 0) == was_there
+    expect (read_file("a") is not none) == was_there
   })
 }
