@@ -142,7 +142,9 @@ test "no copy appears after a withdrawal is acknowledged, though its client is s
     share_recordings()
     set_disk_fault(:slow(100ms))
     client = start_command("get story --use teaching --to Kura --out a")
-    wait(225ms)  // It has just been told to keep the copy.
+
+    // It's held up at each point from before its request until after it has saved the copy.
+    wait(25ms * each(0..28))
     client.signal(:stop)
 
     (was_there, _) = tasks.all(
