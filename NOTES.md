@@ -10,6 +10,10 @@
   listed for recall stays so, and staff run the job again.
 - **Who may record a family's wishes?** Anyone who can open the socket. Staff are trusted to name a
   recording's speakers, and the true use and recipient.
+- **How long should a withdrawal wait for a client that has been told to keep a copy?** 20 seconds.
+  The client has every byte by then, and only has to name the file. One that's suspended for longer
+  can still do that after the acknowledgment, which lists its copy for recall. The alternative lets
+  one client hold up every acknowledgment for as long as it likes.
 
 ## What must always hold
 1. Something made from recordings permits only the uses that all its sources permit.
@@ -34,8 +38,7 @@
 - If the disk keeps a withdrawal from moving its files, it isn't acknowledged either. The daemon
   keeps trying to move them, and so does its next start.
 - Permission that's given later reaches outputs that already exist, unless they're set aside.
-- A copy is listed from before its first byte is sent, even if it's then cut off. It's released when
-  the daemon tells the client to keep it, and the client saves it a moment later.
+- A copy is listed from before its first byte is sent, even if it's then cut off.
 - Every copy of a file that's set aside is listed for recall, whatever it was handed out for.
 - Files that are set aside move to set-aside/ in the data folder, under their job's number. They're
   never deleted, and no command gives them out.

@@ -1,4 +1,4 @@
-// The staff's end of the socket. Each function returns the text to print.
+// The staff's end of the socket. A function's result is the text to print.
 import error
 import file_changes
 import file_details
@@ -34,6 +34,8 @@ pub fn add(socket: Path, name: Name, speakers: Labels, path: Path) -> Text {
 
 // The copy gets its name only once the daemon has released it, and only if that name is still free.
 pub fn get(socket: Path, request: Get, out: Setting) -> Text {
+  claim before file_changes.PendingFile.commit(_) { ask_to_keep returned _ }
+
   // This keeps a copy that can't be saved from being listed as handed out.
   if io.stat_no_follow("{out}") is not none { fail io.error("{out}", :exists) }
 
@@ -43,38 +45,58 @@ pub fn get(socket: Path, request: Get, out: Setting) -> Text {
   options = file_changes.SaveOptions { overwrite: :nothing }
   file_changes.with_uncommitted_file_in(folder, name, options, pending => {
     var size = 0
-    receipt = download(socket, :get(request), piece => {
+    var wire = download(socket, :get(request), piece => {
       pending.file.write_at(size, piece) catch reason { fail folder.error(name, reason) }
       size += piece.size
     })
 
+    // The sync may be long, and a withdrawal can't cut the copy off once it has been released.
+    pending.file.sync() catch reason { fail folder.error(name, reason) }
+    receipt = ask_to_keep(edit wire)
     pending.commit()
     receipt
   })
 }
 
 // Errors may quote a recording, so the daemon hands them out as it does any other copy.
-pub fn errors(socket: Path, request: Get) -> Text {
+pub fn print_errors(socket: Path, request: Get) {
+  claim before io.write_stdout(_) { ask_to_keep returned _ }
+
   var printed = List<u8>()
-  _ = download(socket, :errors(request), piece => printed.extend(piece))
-  printed.utf8_lossy().lines().map(line => "{printf.replace_control_chars(line)}\n").join("")
+  var wire = download(socket, :errors(request), piece => printed.extend(piece))
+  _ = ask_to_keep(edit wire)
+  lines = printed.utf8_lossy().lines().map(line => "{printf.replace_control_chars(line)}\n")
+  io.write_stdout(lines.join(""))
 }
 
-fn download(socket: Path, request: Request, write: fn([u8]) fails io.Error) -> Text {
-  claim if succeeds { last Wire.receive<Reply> returned :done(_) }
-
+fn download(socket: Path, request: Request, write: fn([u8]) fails io.Error) -> Wire {
   var wire = open(socket, request)
   reply = wire.receive<Reply>()
-  :sending(size) = reply else return conclude(reply)
-  last = {
-    wire.receive_bytes(size, write)
-    wire.confirm()
-    wire.receive<Reply>()
-  } catch error.Error(e) {
-    fail error.other("the copy was cut off, perhaps by a withdrawal, and wasn't kept: {e}")
+  :sending(size) = reply else {
+    _ = conclude(reply)
+    fail error.other("the daemon answered out of turn")
   }
 
-  conclude(last)
+  wire.receive_bytes(size, write) catch error.Error(e) { fail cut_off(e) }
+  wire
+}
+
+// Hold the wire until the copy is in place, since a withdrawal waits for it to close.
+fn ask_to_keep(edit wire: Wire) -> Text {
+  claim if succeeds { last Wire.receive<Reply> returned :done(_) }
+
+  reply = {
+    wire.confirm()
+    wire.receive<Reply>()
+  } catch e {
+    fail cut_off(e)
+  }
+
+  conclude(reply)
+}
+
+fn cut_off(cause: error.Error) -> error.Error {
+  error.other("the copy was cut off, perhaps by a withdrawal, and wasn't kept: {cause}")
 }
 
 fn open(socket: Path, request: Request) -> Wire {

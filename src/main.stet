@@ -142,8 +142,10 @@ fn run(command: Command) -> Text {
       client.ask(socket(), :run(protocol.Run { name, use, inputs, command: words }))
     :wait(name) => client.ask(socket(), :wait(Named { name }))
     :cancel(name) => client.ask(socket(), :cancel(Named { name }))
-    :errors(name, Errors { use, to }) =>
-      client.errors(socket(), protocol.Get { name, use, recipient: to })
+    :errors(name, Errors { use, to }) => {
+      client.print_errors(socket(), protocol.Get { name, use, recipient: to })
+      ""
+    }
     :get(name, Get { use, to, out }) =>
       client.get(socket(), protocol.Get { name, use, recipient: to }, out.setting())
     :copies => client.ask(socket(), :copies)

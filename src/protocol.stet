@@ -92,6 +92,10 @@ pub fn Wire.receive_confirmation(edit self) {
   if @receive_line() != confirmation.bytes { fail error.other("the transfer wasn't confirmed") }
 }
 
+pub fn Wire.wait_for_close(self) {
+  if @connection.next() is not none { fail error.other("the client spoke out of turn") }
+}
+
 pub fn Wire.receive_bytes<E>(edit self, size: Size, add: fn([u8]) fails E) {
   var left = size
   while left > 0 {

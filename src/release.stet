@@ -1,5 +1,6 @@
 // The one way for a file's bytes to leave the daemon.
 import io
+import tasks
 import ./changes { Refusal }
 import ./ledger { CopyId, Handout }
 import ./names
@@ -8,8 +9,12 @@ import ./protocol { Get, Reply, Wire }
 import ./vault { Vault }
 import ./work
 
+// How long a client has to put a copy in place once it's told to keep it. Withdrawals wait for
+// that, so a client that's suspended mustn't hold them up for long.
+const time_to_keep = 20s
+
 // The copy is recorded before its first byte is sent, so a withdrawal lists it however the transfer
-// ends. The client keeps it only after the last reply, which is when it counts as released.
+// ends. The client keeps it only after the last reply, and then closes the connection.
 pub fn hand_out(store: Vault, edit wire: Wire, stored: Stored, request: Get, user: Int) {
   // No byte is sent until the copy is on record.
   claim before Wire.send_bytes(_, _) { Office.hand_out returned _ }
@@ -61,5 +66,11 @@ fn send_copy(edit wire: Wire, id: CopyId, file: io.File, size: Size) {
   wire.send(Reply.sending(size))
   vault.read_in_turns(file, piece => wire.send_bytes(piece))
   wire.receive_confirmation()
-  if Office.allows(:sending(id)) { wire.send(Reply.done("handed out as copy {id + 1}\n")) }
+  if not Office.allows(:sending(id)) { return }
+
+  // It's now too late to cut the copy off, so a withdrawal has to wait until it's in place.
+  wire.send(Reply.done("handed out as copy {id + 1}\n"))
+  tasks.uncanceled(time_to_keep, () => wire.wait_for_close()) catch e {
+    Log.line("copy {id + 1} was released, but its client didn't finish: {e}")
+  }
 }

@@ -162,3 +162,24 @@ test "no copy appears after a withdrawal is acknowledged, though its client is s
     expect (read_file("a") is not none) == was_there
   })
 }
+
+test "a client that never finishes keeping its copy only delays a withdrawal" with scenarios {
+  with_daemon(main.main, () => {
+    share_recordings()
+    main_host().run_function(() => {
+      {
+        var download = Download.start("story", "teaching")
+        expect download.finish() == :done("handed out as copy 1\n")
+
+        withdrawal = start_command("withdraw Mere")
+        wait(19s)
+        expect withdrawal.exit_code() is none
+        expect run_command("get story --use teaching --to Kura --out a").exit_code == 1
+        expect withdrawal.wait_for_exit(2s) == 0
+        expect withdrawal.stdout().contains("recall\tcopy 1\tstory")
+      } catch e {
+        panic("{e}")
+      }
+    })
+  })
+}
