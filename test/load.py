@@ -19,18 +19,20 @@ def consent(*words, code=0):
     return result
 
 
-def start():
-    daemon = subprocess.Popen([PROGRAM, "serve", "--data", "data", "--jobs", "4"], stderr=open("log", "a"))
+def start(log=None):
+    command = [PROGRAM, "serve", "--data", "data", "--jobs", "4"]
+    daemon = subprocess.Popen(command, stderr=log or open("log", "a"))
     while consent("copies", code=None).returncode != 0:
         assert daemon.poll() is None, open("log").read()
         time.sleep(0.02)
     return daemon
 
 
-def exchange(sent):
+def exchange(sent, timeout=None):
     """Talks to the socket directly, and returns the last reply."""
     with socket.socket(socket.AF_UNIX) as connection:
         connection.connect("socket")
+        connection.settimeout(timeout)
         connection.sendall(sent)
         return json.loads(connection.makefile().readlines()[-1])
 
@@ -114,6 +116,17 @@ def large_ledger():
         assert report.count("set aside") == 5 * SCALE
 
 
+def unread_log_holds_nothing_up():
+    daemon = start(log=subprocess.PIPE)
+    try:
+        for _ in range(5000):
+            assert "failed" in exchange(b"this is logged\n", timeout=20)
+        assert "done" in exchange(b'{"request":"withdraw","speaker":"mere"}\n', timeout=20)
+    finally:
+        daemon.kill()
+        daemon.wait()
+
+
 daemon = start()
 try:
     ask(request="add", name="story", speakers=["mere"], size=2, then=b'hi"whole"\n')
@@ -129,3 +142,5 @@ try:
 finally:
     daemon.terminate()
     daemon.wait()
+
+unread_log_holds_nothing_up()
