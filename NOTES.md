@@ -53,3 +53,4 @@
   limits a recording's size or a `wait`.
 - The daemon won't start if its journal has a whole entry that it can't replay, since that might be a
   withdrawal.
+- Log lines that nobody reads in time are dropped, so that they can't hold up a withdrawal.

@@ -3,6 +3,7 @@ import error
 import file_details
 import io
 import net
+import serving
 import tasks
 import unix
 import ./changes { Change, Permission, Refusal }
@@ -33,6 +34,7 @@ pub fn serve(data: Path, socket: Path, options: Options) {
   with Office = Books.open(data) {
     vault = Vault.open(data)
     vault.set_aside(id => Office.is_withdrawn(id))
+    _serving = serving.begin()  // A log line that isn't read in time is dropped from here on.
     listener = listen(socket, options.staff_group)
     Log.line("listening on {socket.display()}")
     _ = tasks.all(
