@@ -17,7 +17,7 @@ pub type Vault { top: Path }
 
 // Call this only while holding the ledger's lock, since it clears away an earlier run's work.
 pub fn Vault.open(top: Path) -> Vault {
-  io.remove_tree("{top}/scratch")
+  remove_scratch("{top}/scratch")
   io.make_private_folders("{top}/scratch")
   io.make_private_folders("{top}/originals")
   io.make_private_folders("{top}/derived")
@@ -39,8 +39,23 @@ pub fn Vault.with_scratch<R: Owned, E>(self, work: fn(Path) -> R fails E | io.Er
 }
 
 fn discard(folder: Path) {
-  tasks.uncanceled(forever, () => io.remove_tree(folder, durable: false)) catch e {
+  tasks.uncanceled(forever, () => remove_scratch(folder)) catch e {
     Log.line("left for the next start to remove: {e}")
+  }
+}
+
+// A fenced job may leave folders that can't be emptied until their modes are changed.
+fn remove_scratch(folder: Path) {
+  io.remove_tree(folder, durable: false) catch io.Error { reason: :denied, .. } {
+    make_folders_writable(folder)
+    io.remove_tree(folder, durable: false)
+  }
+}
+
+fn make_folders_writable(top: Path) {
+  file_details.chmod(top, 0o700)
+  for entry in io.list(top) {
+    if entry.stat.kind is :folder { make_folders_writable("{top}/{entry.name}") }
   }
 }
 
