@@ -98,3 +98,16 @@ test "on a full disk, a withdrawal holds at once, and is saved when there's room
     expect ok("list") == expected
   })
 }
+
+// Text that's pasted from a document or a spreadsheet often has one.
+test "an invisible character can't hide a speaker or a use from a withdrawal" with scenarios {
+  with_daemon(main, () => {
+    (speaker, use) = each(("Mere\u{200b}", "teaching"), ("Mere", "teach\u{ad}ing"))
+    share_recordings()
+    _ = run_command("add retold story.wav --speaker {speaker}")
+    _ = run_command("permit {speaker} --recording retold --use {use}")
+
+    _ = ok("withdraw Mere --use teaching")
+    expect run_command("get retold --use {use} --to Kura --out a").exit_code == 1
+  })
+}
