@@ -28,6 +28,7 @@
 ## Other rules
 - Speakers and uses are compared without regard to case, spacing or how a macron is encoded, and are
   shown in lower case. Macrons count, so Hemi and Hēmi are two people. Files' names are exact.
+- `add` and `permit` refuse a new speaker or use with an invisible character, such as a soft hyphen.
 - A recording's speakers can't be changed. To correct them, withdraw it and add it under a new name.
 - `withdraw` with no `--recording` covers all of the speaker's, and with no `--use` every use.
 - A withdrawal is refused whole if it names an unknown speaker, a recording that they aren't in, or

@@ -5,7 +5,7 @@ import json { Json }
 import net
 import streams
 import tasks
-import ./names { Label, Name }
+import ./names { Label, Name, VisibleLabel }
 
 const max_request_bytes = 16 << 20
 
@@ -13,7 +13,7 @@ const max_request_bytes = 16 << 20
 const client_patience = 10m
 
 pub type Names = List<Name> where it.size > 0, "is needed at least once"
-pub type Labels = List<Label> where it.size > 0, "is needed at least once"
+pub type Labels = List<VisibleLabel> where it.size > 0, "is needed at least once"
 
 pub type Words = List<Text> where it.size > 0, "is needed"
 
