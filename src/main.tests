@@ -21,6 +21,12 @@ test "a recording needs a speaker, a file and a name of its own" with scenarios 
   })
 }
 
+test "a staff group has to be one that Linux can have" with scenarios {
+  with_daemon(main, () => {
+    expect run_command("serve --data other --staff-group 4294967295").exit_code == 2
+  })
+}
+
 test "a second daemon leaves the first alone" with scenarios {
   with_daemon(main, () => {
     expect run_command("serve --data data").exit_code == 3
