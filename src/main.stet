@@ -48,12 +48,13 @@ type Command =
 
 data Serve {
   data: cli.File,         // the folder for the recordings and the ledger
-  staff_group: u32?,      // let this group use the socket too
+  staff_group: GroupId?,  // let this group use the socket too
   jobs: JobCount = 2,     // how many jobs to run at once
   tools: List<cli.File>,  // a folder of programs or models that jobs may read
   fence: cli.File?,       // run each job's command through this program, in place of the sandbox
 } where fence is none or tools.is_empty(), "--tools is for the sandbox, which --fence replaces"
 
+type GroupId = u32 where it < 0xffff_ffff, "isn't a group's number"
 type JobCount = Int where 1 <= it <= Size.largest()
 
 data Add {
