@@ -55,6 +55,7 @@ fn remove_scratch(folder: Path) {
 fn make_folders_writable(top: Path) {
   file_details.chmod(top, 0o700)
   for entry in io.list(top) {
+    // allow(may-not-terminate): no link is followed, and the system limits a path's length
     if entry.stat.kind is :folder { make_folders_writable("{top}/{entry.name}") }
   }
 }
