@@ -16,12 +16,7 @@ fn is_one_line(text: Str) -> Bool {
   not unicode.trim(text).is_empty() and not text.char_list().any(c => c.is_unsafe_to_print())
 }
 
-// A speaker or a use as it enters the ledger. One with an invisible character would look like
-// another, and that one's withdrawal would miss it. An older ledger may have some, so a withdrawal
-// takes any Label.
-pub type VisibleLabel = Label where is_visible(it), "has an invisible character, so type it again"
-
-fn is_visible(text: Str) -> Bool {
+pub fn is_visible(text: Str) -> Bool {
   not text.char_list().any(c => unicode.is_default_ignorable(c))
 }
 

@@ -5,7 +5,7 @@ import json { Json }
 import net
 import streams
 import tasks
-import ./names { Label, Name, VisibleLabel }
+import ./names { Label, Name }
 
 const max_request_bytes = 16 << 20
 
@@ -13,7 +13,13 @@ const max_request_bytes = 16 << 20
 const client_patience = 10m
 
 pub type Names = List<Name> where it.size > 0, "is needed at least once"
-pub type Labels = List<VisibleLabel> where it.size > 0, "is needed at least once"
+
+// Speakers or uses as they enter the ledger. One with an invisible character would look like
+// another, whose withdrawal would miss it. An older ledger may have some, so a withdrawal takes any
+// Label.
+pub type Labels = List<Label>
+  where it.size > 0, "is needed at least once",
+    it.all(label => names.is_visible(label)), "has an invisible character, so type it again"
 
 pub type Words = List<Text> where it.size > 0, "is needed"
 
