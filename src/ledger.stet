@@ -146,6 +146,8 @@ pub fn Ledger.name_of(self, file: FileId) -> Text {
 
 // What's stored for the file. A job has nothing until it ends.
 pub fn Ledger.content_of(self, file: FileId) -> Content? {
+  claim if file is :recording(name) { result == @originals.get(name) }
+
   match file {
     :recording(name) => @originals[name]
     :output(id) => match try @jobs[id].outcome {

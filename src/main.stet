@@ -14,6 +14,7 @@ import ./ledger
 import ./names { Label, Name }
 import ./office
 import ./protocol { Labels, Named, Names, Words }
+import ./runner
 import ./sandbox
 
 // Nothing in the program gives or takes permission, except a request that asks for just that.
@@ -25,9 +26,18 @@ claim before office.Books.commit(_, change, _) {
   }
 }
 
+// That could be any earlier request, so this keeps other code from repeating a permission that has
+// since been withdrawn. Each of these two has a claim about what it commits.
+claim never uses office.Books.commit except [daemon.handle, runner.run_job]
+
 // The ledger changes only by a commit, or by replaying the journal of earlier ones.
 claim never uses changes.apply except [office.Books.commit, office.Books.open]
+claim never uses ledger.Ledger.add_recording except [changes.apply]
 claim never uses ledger.Ledger.grant except [changes.apply]
+claim never uses ledger.Ledger.withdraw except [changes.apply]
+claim never uses ledger.Ledger.submit except [changes.apply]
+claim never uses ledger.Ledger.end_job except [changes.apply]
+claim never uses ledger.Ledger.hand_out except [changes.apply]
 
 // Processes recordings for the uses that their speakers permit.
 type Command =

@@ -154,11 +154,19 @@ pub fn Books.report(self, topic: reports.Topic) -> Text fails Refusal {
 
 pub data Stored { file: FileId, content: Content }
 
+spec fn is_stored_as(ledger: Ledger, name: Str, stored: Stored) -> Bool {
+  ledger.name_of(stored.file) == name and ledger.content_of(stored.file) == stored.content
+}
+
 pub fn Books.find_made(self, name: Str) -> Stored fails Refusal {
+  claim if succeeds { is_stored_as(@ledger, name, result) }
+
   @stored(changes.find_made(@ledger, name))
 }
 
 pub fn Books.find_errors(self, name: Str) -> Stored fails Refusal {
+  claim if succeeds { is_stored_as(@ledger, name, result) }
+
   @stored(changes.find_errors(@ledger, name))
 }
 
@@ -191,6 +199,11 @@ pub fn Books.next_job(edit self) -> Assignment? {
   claim if result is some(assigned) {
     @ledger.is_pending(assigned.id)
       and every _, input in assigned.inputs { @ledger.jobs[assigned.id].sources.has(input.file) }
+  }
+
+  // The vault finds a recording by its content, so the wrong content would open another recording.
+  claim if result is some(assigned) {
+    every _, input in assigned.inputs { @ledger.content_of(input.file) == input.content }
   }
 
   while @ledger.jobs.get(@unassigned_from) is some(job) {
