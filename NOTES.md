@@ -14,6 +14,15 @@
   The client has every byte by then, and only has to name the file. One that's suspended for longer
   can still do that after the acknowledgment, which lists its copy for recall. The alternative lets
   one client hold up every acknowledgment for as long as it likes.
+- **Should a withdrawal reach near spellings of a name?** It doesn't. If Hēmi is also on record as
+  Hemi, or O'Regan as O’Regan, each needs its own. The alternative could join two people.
+- **Should a withdrawal from one recording reach the same bytes under another name?** It doesn't,
+  since adding a recording again is how its speakers are corrected.
+- **Should `wait` be limited?** It isn't, and each holds a connection until its job ends. Thousands
+  at once, or some 500 under a hard limit of 1,024 open files, keep a withdrawal from being heard
+  until one ends. The alternative is to refuse waits past some number.
+- **Should the daemon start again after it couldn't save a withdrawal?** It does, without that
+  withdrawal, which was never acknowledged. The alternative is for someone to approve every start.
 
 ## What must always hold
 1. Something made from recordings permits only the uses that all its sources permit.
@@ -29,13 +38,15 @@
 - Speakers and uses are compared without regard to case, spacing or how a macron is encoded, and are
   shown in lower case. Macrons count, so Hemi and Hēmi are two people. Files' names are exact.
 - `add` and `permit` refuse a new speaker or use with an invisible character, such as a soft hyphen.
+  One that's already in the ledger can only be withdrawn by pasting it exactly.
 - A recording's speakers can't be changed. To correct them, withdraw it and add it under a new name.
 - `withdraw` with no `--recording` covers all of the speaker's, and with no `--use` every use.
 - A withdrawal is refused whole if it names an unknown speaker, a recording that they aren't in, or
   a use that nobody has ever permitted, since that's probably a misspelling.
 - A withdrawal's list includes what earlier ones did to the same recordings, so it can be repeated.
 - If the disk can't save a withdrawal, it holds at once but isn't acknowledged. The daemon keeps
-  trying to save it, and grants and releases nothing until it has. A restart before then loses it.
+  trying to save it, and grants nothing and starts no copy until it has. A restart before then
+  loses it.
 - If the disk keeps a withdrawal from moving its files, it isn't acknowledged either. The daemon
   keeps trying to move them, and so does its next start.
 - Permission that's given later reaches outputs that already exist, unless they're set aside.
@@ -47,6 +58,7 @@
   restrictions, and reading them counts as a copy. A successful command's errors are discarded.
 - A job's inputs have to be ready when it's submitted. Jobs start in order, two at a time unless
   `--jobs` says otherwise, with no limit on their time, memory or output.
+- A job's folder is removed when it ends, or if the disk fails then, at the next start.
 - A job that's interrupted when the daemon stops is run again when it starts.
 - The name of a job that failed or was stopped can be used again. No other name can.
 - `get` refuses to replace a file, and saves the copy so that only its user can read it.
@@ -55,3 +67,4 @@
 - The daemon won't start if its journal has a whole entry that it can't replay, since that might be a
   withdrawal.
 - Log lines that nobody reads in time are dropped, so that they can't hold up a withdrawal.
+- The daemon exits if saving one change hangs for some 30 seconds.
