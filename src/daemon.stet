@@ -3,6 +3,7 @@ import error
 import file_details
 import io
 import net
+import runtime
 import serving
 import tasks
 import unix
@@ -31,6 +32,7 @@ pub fn serve(data: Path, socket: Path, options: Options) {
     fail error.other("jobs can read {folder}, so the data folder has to be apart from it")
   }
 
+  max_clients = clients_that_fit()
   with Office = Books.open(data) {
     vault = Vault.open(data)
     vault.set_aside(id => Office.is_withdrawn(id))
@@ -38,11 +40,26 @@ pub fn serve(data: Path, socket: Path, options: Options) {
     listener = listen(socket, options.staff_group)
     Log.line("listening on {socket.display()}")
     _ = tasks.all(
-      () => tasks.workers(() => listener.next_client(), client => answer(vault, client)),
+      () => tasks.workers(
+        max_tasks: max_clients,
+        () => listener.next_client(),
+        client => answer(vault, client),
+      ),
       () => runner.run_jobs(vault, options.confinement, options.max_running),
       () => keep_retrying(vault),
     )
   }
+}
+
+// How many clients can be answered at once. Any others aren't heard until one has left. This is the
+// rule of `tasks.as_many_as_fit`, which doesn't give its number: each client gets two open files,
+// and 64 KB out of half of the memory.
+fn clients_that_fit() -> Int {
+  :ok(open_files, _) = unix.Process.resource_limit(:files)
+    else fail error.other("the limit on open files can't be read")
+
+  memory = runtime.read(:memory_limit) else return open_files / 2
+  min(open_files / 2, memory / 2 / (64 << 10))
 }
 
 fn listen(socket: Path, staff_group: Int?) -> net.Conn {

@@ -5,8 +5,8 @@ import server/scenarios { CommandResult, HostProcess, becomes_true, run_command,
 
 const recordings: [(Str, [u8])] = [("story.wav", "he kōrero\n"), ("song.wav", "he waiata\n")]
 
-// Stands in for a confined command. `cat NAME...` takes a second to print its inputs, and
-// `broken NAME` prints its input as an error.
+// Stands in for a confined command. `cat NAME...` takes a second to print its inputs, `slow` takes
+// an hour, and `broken NAME` prints its input as an error.
 fn fake_command() -> u8 {
   words = Env.args().map(word => "{word}")
   ["confine", "--", program, ..] = words.map(word => word[..]) else panic("it's run by confine")
@@ -16,7 +16,7 @@ fn fake_command() -> u8 {
     io.write_stdout(text) catch _ { return 1 }
   }
 
-  if tasks.sleep(1s) is :woke { 0 } else { 1 }
+  if tasks.sleep(if program == "slow" { 1h } else { 1s }) is :woke { 0 } else { 1 }
 }
 
 pub fn with_daemon(main: concurrent fn() -> u8, steps: fn()) {
