@@ -18,9 +18,6 @@
   Hemi, or O'Regan as O’Regan, each needs its own. The alternative could join two people.
 - **Should a withdrawal from one recording reach the same bytes under another name?** It doesn't,
   since adding a recording again is how its speakers are corrected.
-- **Should `wait` be limited?** It isn't, and each holds a connection until its job ends. Thousands
-  at once, or some 500 under a hard limit of 1,024 open files, keep a withdrawal from being heard
-  until one ends. The alternative is to refuse waits past some number.
 - **Should the daemon start again after it couldn't save a withdrawal?** It does, without that
   withdrawal, which was never acknowledged. The alternative is for someone to approve every start.
 
@@ -33,6 +30,7 @@
    that was handed out.
 5. An original recording is never altered.
 6. A job gets no recording but those that it named.
+7. No number of waiting clients keeps a withdrawal from being heard.
 
 ## Other rules
 - Speakers and uses are compared without regard to case, spacing or how a macron is encoded, and are

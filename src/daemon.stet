@@ -17,6 +17,7 @@ import ./release
 import ./runner
 import ./sandbox { Confinement }
 import ./vault { Draft, Vault }
+import ./waiting { Room, Waiting }
 import ./work
 
 // Only this user may connect, and the members of `staff_group`.
@@ -33,7 +34,7 @@ pub fn serve(data: Path, socket: Path, options: Options) {
   }
 
   max_clients = clients_that_fit()
-  with Office = Books.open(data) {
+  with Office = Books.open(data), Waiting = Room.new(max_clients) {
     vault = Vault.open(data)
     vault.set_aside(id => Office.is_withdrawn(id))
     _serving = serving.begin()  // A log line that isn't read in time is dropped from here on.
@@ -54,7 +55,7 @@ pub fn serve(data: Path, socket: Path, options: Options) {
 // How many clients can be answered at once. Any others aren't heard until one has left. This is the
 // rule of `tasks.as_many_as_fit`, which doesn't give its number: each client gets two open files,
 // and 64 KB out of half of the memory.
-fn clients_that_fit() -> Int {
+fn clients_that_fit() -> Size {
   :ok(open_files, _) = unix.Process.resource_limit(:files)
     else fail error.other("the limit on open files can't be read")
 
@@ -248,10 +249,18 @@ fn submit(request: Run, user: Int) -> Text {
 }
 
 fn wait_for(wire: Wire, name: Str) -> Text {
+  // It needs no room if its job has ended.
+  claim before waiting.take_place() {
+    last Office.find_job returned id and last Office.allows(:running(id)) returned true
+  }
+
   id = Office.find_job(name)
-  Net.cancel_on_close(wire.connection, true)
-  if not office.changed.wait_until(forever, () => not Office.allows(:running(id))) {
-    fail error.other("the wait for a job was interrupted")
+  if Office.allows(:running(id)) {
+    _place = waiting.take_place()
+    Net.cancel_on_close(wire.connection, true)
+    if not office.changed.wait_until(forever, () => not Office.allows(:running(id))) {
+      fail error.other("the wait for a job was interrupted")
+    }
   }
 
   Office.check_made(id)

@@ -1,9 +1,12 @@
 #!/usr/bin/env python3
 """Opens more waits than the daemon has room for, under real limits on open files."""
 import collections
+import contextlib
 import os
 import resource
+import socket
 import subprocess
+import tempfile
 import time
 
 PROGRAM = os.environ["PROGRAM"]
@@ -21,17 +24,6 @@ def eventually(what, test):
     while not test():
         assert time.monotonic() < deadline, what
         time.sleep(0.05)
-
-
-def start(open_files):
-    log = f"log-{open_files}"
-    daemon = subprocess.Popen(
-        [PROGRAM, "serve", "--data", f"data-{open_files}"],
-        stderr=open(log, "w"),
-        preexec_fn=lambda: resource.setrlimit(resource.RLIMIT_NOFILE, (open_files, open_files)),
-    )
-    eventually("the daemon starts", lambda: "listening" in open(log).read())
-    return daemon
 
 
 def run(name, *command):
@@ -73,10 +65,46 @@ def real_clients(count, room):
             client.wait()
 
 
-daemon = start(1024)
-try:
-    start_jobs()
-    real_clients(1100, room=256)
-finally:
-    daemon.terminate()
-    daemon.wait()
+def bare_connections(count, room):
+    """These cost less than a process each."""
+    with contextlib.ExitStack() as stack:
+        connections = [stack.enter_context(socket.socket(socket.AF_UNIX)) for _ in range(count)]
+        for connection in connections:
+            connection.connect("socket")
+            connection.sendall(b'{"request":"wait","name":"long"}\n')
+        others_are_answered()
+
+        replies = collections.Counter(connection.recv(1000) for connection in connections)
+        assert replies == {
+            b'{"refused":"permission for long was withdrawn"}\n': room,
+            b'{"failed":"too many are waiting, so try again later"}\n': count - room,
+        }, replies
+
+
+def crowd(open_files, clients, count, room, memory="2G"):
+    with tempfile.TemporaryDirectory(dir=".") as data, open("log", "w") as log:
+        daemon = subprocess.Popen(
+            [PROGRAM, "serve", "--data", data],
+            stderr=log,
+            env={**os.environ, "STET_MEMORY": memory},
+            preexec_fn=lambda: resource.setrlimit(resource.RLIMIT_NOFILE, (open_files, open_files)),
+        )
+        try:
+            eventually("the daemon starts", lambda: "listening" in open("log").read())
+            start_jobs()
+            clients(count, room)
+        finally:
+            daemon.terminate()
+            daemon.wait()
+
+
+_, most_files = resource.getrlimit(resource.RLIMIT_NOFILE)
+resource.setrlimit(resource.RLIMIT_NOFILE, (most_files, most_files))
+
+crowd(1024, real_clients, count=1100, room=256)
+if most_files < 20_000:
+    with open(os.environ["SKIP_FILE"], "w") as reason:
+        reason.write("the larger crowds need a limit of 20,000 open files")
+else:
+    crowd(20_000, bare_connections, count=15_000, room=5000)
+    crowd(20_000, bare_connections, count=15_000, room=512, memory="128M")
