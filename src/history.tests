@@ -53,8 +53,7 @@ fn typed(edit rng: random.Rng, label: Str) -> Text {
 }
 
 // Each of these methods runs a command, takes the same step in the model, and compares the two.
-fn Model.add(edit self, edit rng: random.Rng, name: Str, speakers: [Text]) {
-  text = "{name}\n"
+fn Model.add(edit self, edit rng: random.Rng, name: Str, speakers: [Text], text: Str) {
   scenarios.write_file("upload", text)
   var command = "add {name} upload"
   for speaker in speakers { command.add(" --speaker {typed(edit rng, speaker)}") }
@@ -137,7 +136,22 @@ fn Model.withdraw(edit self, edit rng: random.Rng, speaker: Str, recordings: [Te
     }
   }
 
-  expect first_columns(report, 3) == expected
+  expect first_columns(report, 3) == expected + @near_misses(speaker, recordings, uses)
+}
+
+// No two of the model's uses are alike. src/reports.tests draws those.
+fn Model.near_misses(self, speaker: Str, recordings: [Text], uses: [Text]) -> List<Text> {
+  var lines = Set<Text>()
+  for (other, name, use) in @agreed {
+    if other.replace("ē", "e") == speaker.replace("ē", "e")
+        and (recordings.is_empty()
+          or recordings.any(each => @files[each].text == @files[name].text))
+        and (uses.is_empty() or uses.has(use)) {
+      lines.add("check {other} {name}")
+    }
+  }
+
+  lines.keys().sorted()
 }
 
 fn first_columns(report: Str, count: Size) -> List<Text> {
@@ -173,9 +187,11 @@ test "any history of commands and power cuts hands out, sets aside and lists wha
   set_time_limit(120s)
   with_daemon(main.main, () => {
     var rng = random.new(seed), model = Model {}
-    model.add(edit rng, "story", ["mere"])
-    model.add(edit rng, "song", ["hēmi"])
-    model.add(edit rng, "duet", all_speakers)
+    model.add(edit rng, "story", ["mere"], "story\n")
+    model.add(edit rng, "song", ["hēmi"], "song\n")
+    model.add(edit rng, "duet", all_speakers, "duet\n")
+    model.add(edit rng, "encore", ["hemi"], "song\n")
+    model.permit(edit rng, "hemi", ["encore"], all_uses)
     model.permit(edit rng, "mere", ["story", "duet"], all_uses)
 
     for step in 0..40 {

@@ -1,5 +1,7 @@
 // What a withdrawal says that it may have missed.
+import random
 import server/scenarios { run_command, write_file }
+import ./ledger { Content }
 import ./main
 import ./scene { ok, refused, with_daemon }
 
@@ -80,4 +82,88 @@ test "a withdrawal warns of the same bytes under another name, after its recalls
     expect lines[1].starts_with("recall | copy 1 | i | teaching | Kura | ")
     expect lines[2] == "check | mere | j | teaching"
   })
+}
+
+// Names are alike just when they have the same number. For a recording, that stands for its bytes.
+type Kinds = Map<Text, Int>
+
+const speaker_kinds: Kinds = Map.of_pairs([
+  ("hēmi", 0),
+  ("hemi", 0),
+  ("hé-mi", 0),
+  ("he\u{ad}mi", 0),
+  ("heemi", 1),
+  ("hemi 2", 2),
+  ("o'regan", 3),
+  ("o regan", 3),
+  ("oʼregan", 3),
+  ("王", 4),
+  ("李", 5),
+])
+
+const use_kinds: Kinds =
+  Map.of_pairs([("wānanga", 0), ("wananga", 0), ("radio 1", 1), ("radio1", 1), ("radio 2", 2)])
+
+const recording_kinds: Kinds = Map.of_pairs([("b", 0), ("a", 0), ("B", 0), ("ā", 1), ("c", 2)])
+
+fn some_of(edit rng: random.Rng, names: [Text], percent: Int) -> List<Text> {
+  var picked = List<Text>()
+  for name in names {
+    if rng.below(100) < percent { picked.push(name) }
+  }
+
+  rng.shuffle(edit picked)
+  picked
+}
+
+fn drawn_ledger(edit rng: random.Rng) -> Ledger {
+  var drawn = Ledger.new()
+  for recording, kind in recording_kinds {
+    speakers = some_of(edit rng, speaker_kinds.keys(), 60)
+    drawn.add_recording(recording, speakers, Content { size: 1, sha256: "{kind}" })
+    for speaker in speakers {
+      for use in some_of(edit rng, use_kinds.keys(), 60) {
+        drawn.grant(Grant { recording, speaker, use })
+      }
+    }
+  }
+
+  drawn
+}
+
+fn names_one_alike(kinds: Kinds, named: [Text], name: Str) -> Bool {
+  named.is_empty() or named.any(other => kinds[other] == kinds[name])
+}
+
+test "any withdrawal's list ends with just the alike yeses that it left, in order" (seed: u16) {
+  var rng = random.new(seed)
+  var drawn = drawn_ledger(edit rng)
+  for speaker in speaker_kinds.keys() {
+    theirs = recording_kinds.keys().filter(name => drawn.consents.speaks_in(speaker, name))
+    recordings = some_of(edit rng, theirs, 30)
+    uses = some_of(edit rng, use_kinds.keys(), 30)
+    withdrawal = Withdrawal { speaker, recordings, uses }
+    drawn.withdraw(withdrawal)
+
+    var expected = List<Text>()
+    for other in speaker_kinds.keys().sorted() {
+      for recording in recording_kinds.keys().sorted() {
+        left = use_kinds.keys().sorted().filter(use => {
+          drawn.consents.grants.has(Grant { recording, speaker: other, use })
+            and speaker_kinds[other] == speaker_kinds[speaker]
+            and names_one_alike(recording_kinds, recordings, recording)
+            and names_one_alike(use_kinds, uses, use)
+        })
+
+        if not left.is_empty() {
+          expected.push("check\t{other}\t{recording}\t{left.join(", ")}")
+        }
+      }
+    }
+
+    report = write(drawn, :withdrawal(withdrawal))
+    after_permits = report.lines().filter(line => not line.starts_with("permits\t"))
+    expect after_permits.join("\n") == expected.join("\n")
+    expect report.trim_suffix("\n").ends_with(expected.join("\n"))
+  }
 }
