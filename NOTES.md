@@ -1,6 +1,9 @@
 # Notes
 
 ## Open questions about the spec
+- **What counts as an accent or a letter, for a `check` line?** A stroke is an accent, so Søren is
+  like Soren. The apostrophes that Unicode calls letters, such as ʻ and ʼ, are dropped like any other.
+  Other letters stay, so Ŋata isn't like Ngata.
 - **Is permission given for each recording, or for all of a speaker's?** It's given for each
   recording, so a new one permits nothing. A withdrawal may cover one, several or all of them.
 - **Which derived files does a withdrawal of one use set aside?** Those that were made for that
@@ -14,10 +17,6 @@
   The client has every byte by then, and only has to name the file. One that's suspended for longer
   can still do that after the acknowledgment, which lists its copy for recall. The alternative lets
   one client hold up every acknowledgment for as long as it likes.
-- **Should a withdrawal reach near spellings of a name?** It doesn't. If Hēmi is also on record as
-  Hemi, or O'Regan as O’Regan, each needs its own. The alternative could join two people.
-- **Should a withdrawal from one recording reach the same bytes under another name?** It doesn't,
-  since adding a recording again is how its speakers are corrected.
 - **Should the daemon start again after it couldn't save a withdrawal?** It does, without that
   withdrawal, which was never acknowledged. The alternative is for someone to approve every start.
 
@@ -31,6 +30,7 @@
 5. An original recording is never altered.
 6. A job gets no recording but those that it named.
 7. No number of waiting clients keeps a withdrawal from being heard.
+8. A withdrawal lists every alike yes that it leaves, and takes none of them back.
 
 ## Other rules
 - Speakers and uses are compared without regard to case, spacing or how a macron is encoded, and are
@@ -41,6 +41,9 @@
 - `withdraw` with no `--recording` covers all of the speaker's, and with no `--use` every use.
 - A withdrawal is refused whole if it names an unknown speaker, a recording that they aren't in, or
   a use that nobody has ever permitted, since that's probably a misspelling.
+- A withdrawal doesn't reach a near spelling, which could be another person. Nor does one from a
+  recording reach the same bytes under another name, which is how speakers are corrected.
+- There's one `check` line for each speaker and recording, sorted by those in byte order.
 - A withdrawal's list includes what earlier ones did to the same recordings, so it can be repeated.
 - If the disk can't save a withdrawal, it holds at once but isn't acknowledged. The daemon keeps
   trying to save it, and grants nothing and starts no copy until it has. A restart before then

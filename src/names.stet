@@ -26,7 +26,37 @@ pub fn key(label: Str) -> Text { unicode.words(unicode.name_key(label)).join(" "
 
 pub fn keys(labels: [Label]) -> List<Text> { Set.of(labels.map(label => key(label))).keys() }
 
+// Two keys are alike if this is the same for both. It's their letters and digits, without accents.
+pub fn likeness(key: Str) -> Text {
+  var kept = ""
+  for c in unicode.nfd(key).chars {
+    if unicode.is_digit(c) or (unicode.is_letter(c) and not is_spacing_mark(c)) {
+      kept.push_char(without_stroke(c))
+    }
+  }
+
+  kept
+}
+
+// Unicode counts these apostrophes and lone accents as letters, though ʼ looks just like ’.
+fn is_spacing_mark(c: Char) -> Bool { c is '\u{2b9}'..='\u{2df}' | '\u{2ec}' | '\u{2ee}' }
+
+// NFD doesn't take a stroke off its letter.
+table without_stroke(c: Char) -> Char {
+  'đ'  => 'd'
+  'ħ'  => 'h'
+  'ł'  => 'l'
+  'ø'  => 'o'
+  'ŧ'  => 't'
+  else => c
+}
+
 expect key(" He\u{304}mi  PARATA") == key("Hēmi Parata")
 expect key("Hemi") != key("Hēmi")
+
+expect likeness(key(each("Hēmi 2", "HE\u{304}MI-2", "Hêmi (2)", "heˉmi2", "ʻHemi\u{200b}2")))
+  == "hemi2"
+
+expect likeness(key("Søren Łuka Ŋata, Αθήνα 王")) == "sorenlukaŋataαθηνα王"
 expect is_name("kōrero 1.wav")
 expect not is_name(each("", "..", "a/b", "a\nb", "a".repeat(256)))

@@ -2,7 +2,8 @@
 import json
 import ./changes
 import ./consents { Grant, Withdrawal }
-import ./ledger { FileId, Handout, Job, Ledger, is_about, reaches }
+import ./ledger { Content, FileId, Handout, Job, Ledger, is_about, reaches }
+import ./names { likeness }
 
 pub type Topic =
   | everything
@@ -80,7 +81,60 @@ fn after_withdrawal(ledger: Ledger, withdrawal: Withdrawal) -> Text {
     report.add("{state_of(job)}\tjob {id}\t{job.order.name}\n")
   }
 
-  report + copies(ledger, affected.copies)
+  report + copies(ledger, affected.copies) + warnings(near_misses(ledger, withdrawal))
+}
+
+// The yeses that the withdrawal left, but would have taken back if alike things were the same.
+fn near_misses(ledger: Ledger, withdrawal: Withdrawal) -> Set<Grant> {
+  claim every grant: Grant {
+    result.has(grant)
+      == (ledger.consents.grants.has(grant)
+        and not withdrawal.covers(grant)
+        and is_alike(ledger, withdrawal, grant))
+  }
+
+  speaker = likeness(withdrawal.speaker)
+  contents = contents_of(ledger, withdrawal.recordings)
+  uses = Set.of(withdrawal.uses.map(use => likeness(use)))
+  ledger.consents.grants.filter(grant => {
+    likeness(grant.speaker) == speaker
+      and (withdrawal.recordings.is_empty() or contents.has(ledger.originals[grant.recording]))
+      and (withdrawal.uses.is_empty() or uses.has(likeness(grant.use)))
+      and not withdrawal.covers(grant)
+  })
+}
+
+fn contents_of(ledger: Ledger, recordings: [Text]) -> Set<Content> {
+  claim every content: Content {
+    result.has(content) == any name in recordings { ledger.originals.get(name) == content }
+  }
+
+  var contents = Set<Content>()
+  for name in recordings { contents.add(ledger.originals[name]) }
+  contents
+}
+
+spec fn is_alike(ledger: Ledger, withdrawal: Withdrawal, grant: Grant) -> Bool {
+  likeness(grant.speaker) == likeness(withdrawal.speaker)
+    and (withdrawal.recordings.size == 0 or any name in withdrawal.recordings {
+      ledger.originals.get(name) == ledger.originals.get(grant.recording)
+    })
+    and (withdrawal.uses.size == 0
+      or any use in withdrawal.uses { likeness(use) == likeness(grant.use) })
+}
+
+// A line for each speaker and recording.
+fn warnings(missed: Set<Grant>) -> Text {
+  var uses = Map<(Text, Text), List<Text>>(), report = ""
+  for grant in missed {
+    uses.get_or_insert((grant.speaker, grant.recording), []).push(grant.use)
+  }
+
+  for (speaker, recording) in uses.keys().sorted() {
+    report.add("check\t{speaker}\t{recording}\t{show_uses(uses[(speaker, recording)])}\n")
+  }
+
+  report
 }
 
 data Affected { recordings: Set<Text>, jobs: List<Int>, copies: List<Int> }
@@ -160,6 +214,9 @@ fn permitted_uses(ledger: Ledger, file: FileId) -> Text {
 }
 
 fn describe_uses(ledger: Ledger, is_included: fn(Str) -> Bool) -> Text {
-  uses = ledger.consents.known_uses.keys().filter(use => is_included(use))
+  show_uses(ledger.consents.known_uses.keys().filter(use => is_included(use)))
+}
+
+fn show_uses(uses: [Text]) -> Text {
   if uses.is_empty() { "(no uses)" } else { uses.sorted().join(", ") }
 }
