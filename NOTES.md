@@ -31,6 +31,8 @@
 6. A job gets no recording but those that it named.
 7. No number of waiting clients keeps a withdrawal from being heard.
 8. A withdrawal lists every alike yes that it leaves, and takes none of them back.
+9. A daemon that starts has every withdrawal that it acknowledged, however often it was restarted
+   before, unless its tally was lost or a backup restored.
 
 ## Other rules
 - Speakers and uses are compared without regard to case, spacing or how a macron is encoded, and are

@@ -56,6 +56,12 @@ pub type Books {
 
 // Fails if another daemon has the folder, or the journal has lost a withdrawal or a copy.
 pub fn Books.open(folder: Path) -> Books {
+  // The tally is checked against the entries that were replayed, and later ones count on from them.
+  claim if succeeds {
+    result.entry_count == changes.apply.calls.size
+      and Tally.open(replayed: result.entry_count) returned _
+  }
+
   var ledger = Ledger.new(), entry_count = 0
   journal = wal.open_blocking(folder, "ledger", record => {
     entry = bytes.try_decode<Entry>(record) else return false
@@ -101,6 +107,7 @@ pub fn Books.commit(edit self, change: Change, user: Int?) fails Refusal | error
   }
 
   claim before Tally.note(_, _) { is_saved(change) }
+  claim if succeeds { @entry_count == old @entry_count + (old @unsaved).size + 1 }
 
   changes.check(@ledger, change)
   record = bytes.encode(Entry { at: Clock.now(), user, change })
@@ -125,6 +132,8 @@ spec fn is_saved(change: Change) -> Bool {
 }
 
 fn Books.save(edit self, record: [u8]) {
+  claim @entry_count == old @entry_count + if succeeds { 1 } else { 0 }
+
   @journal.append(record)
   @entry_count += 1
 }
@@ -137,6 +146,7 @@ fn Books.apply(edit self, change: Change) {
 // Saves the changes that the disk refused earlier.
 pub fn Books.catch_up(edit self) fails error.Error {
   claim if succeeds { @unsaved.is_empty() }
+  claim @entry_count + @unsaved.size == old @entry_count + (old @unsaved).size
   claim every record in old @unsaved {
     wal.BlockingLog.append(record: record) returned _ or any left in @unsaved { left == record }
   }

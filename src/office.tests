@@ -1,10 +1,11 @@
 import random
 import server/scenarios {
-  becomes_true, main_host, power_loss, read_file_bytes, remove_file, start_command, write_file,
+  becomes_true, main_host, power_loss, read_file_bytes, remove_file, run_command, set_disk_fault,
+  start_command, wait, write_file,
 }
 import ./consents { Withdrawal }
 import ./main
-import ./scene { ok, share_recordings, with_daemon }
+import ./scene { ok, share_recordings, start_daemon, with_daemon }
 
 // Skipping the entry would be unsafe, since it might be a withdrawal.
 test "the daemon won't start from a journal with an entry that it can't replay" with scenarios {
@@ -56,7 +57,7 @@ test "a data folder with no tally still opens" with scenarios {
     power_loss()
 
     for path in ["data/tally.0", "data/tally.1"] { remove_file(path) }
-    _ = scene.start_daemon()
+    _ = start_daemon()
     expect ok("list") == before
   })
 }
@@ -103,6 +104,110 @@ test "however the journal is damaged, a daemon that starts has every withdrawal 
       expect ok("list") + ok("copies") == before
     } else {
       expect daemon.exit_code() == 3
+    }
+  })
+}
+
+type Stop = asked | killed | power_cut
+
+fn stop(how: Stop) {
+  match how {
+    :asked => main_host().send_sigterm()
+    :killed => main_host().kill()
+    :power_cut => power_loss()
+  }
+}
+
+// Returns what the daemon said.
+fn refused_start() -> Text {
+  daemon = start_command("serve --data data")
+  expect daemon.wait_for_exit(1m) == 3
+  daemon.stderr()
+}
+
+test "the daemon won't start without a withdrawal that was made after a restart" with scenarios {
+  with_daemon(main.main, () => {
+    _ = ok("add a story.wav --speaker Mere")
+    _ = ok("permit Mere --recording a --use teaching")
+    stop(:asked)
+    _ = start_daemon()
+    _ = ok("withdraw Mere")
+    stop(:killed)
+
+    for path in journal_files {
+      contents = read_file_bytes(path) else panic("the daemon made it")
+      at = contents.find_last('m') else continue
+      write_file(path, contents[..at])
+    }
+
+    for _ in 0..2 {
+      expect refused_start().contains("has only 2 of its 3 entries")
+    }
+  })
+}
+
+// The journal's files at some moment, and what staff could see then.
+data Earlier { files: List<List<u8>>, reports: Text }
+
+fn right_now() -> Earlier {
+  files = journal_files.map(path => read_file_bytes(path) else panic("the daemon made it"))
+  Earlier { files, reports: ok("list") + ok("copies") }
+}
+
+type Step = share | run_job | withdraw | hand_out | unsaved_withdrawal | unsaved_yes | restart(Stop)
+
+fn take_step(step: Step, name: Str) {
+  match step {
+    :share => {
+      _ = ok("add {name} story.wav --speaker Mere")
+      _ = ok("permit Mere --recording {name} --use teaching")
+    }
+    :run_job => {
+      _ = ok("run {name} --use radio --input song -- cat song")
+      _ = ok("wait {name}")
+    }
+    :withdraw => _ = ok("withdraw Mere")
+    :hand_out => _ = ok("get song --use radio --to Kura --out {name}")
+    :unsaved_withdrawal => fail_to_save("withdraw Mere")
+    :unsaved_yes => fail_to_save("permit Mere --recording story --use radio")
+    :restart(how) => {
+      stop(how)
+      _ = start_daemon()
+    }
+  }
+}
+
+fn fail_to_save(command: Str) {
+  set_disk_fault(:error)
+  expect run_command(command).exit_code == 3
+  set_disk_fault(:ok)
+  wait(10s)
+}
+
+test "after any restarts, an earlier journal opens just if it has every withdrawal and copy" (
+  steps: [Step; 8],
+  last_stop: Stop,
+) with scenarios {
+  set_time_limit(120s)
+  with_daemon(main.main, () => {
+    share_recordings()
+    var history: List<Earlier> = [right_now()], first_safe = 0
+    for at, step in steps {
+      take_step(step, "file-{at}")
+      if step is :withdraw | :hand_out { first_safe = history.size }
+      history.push(right_now())
+    }
+
+    stop(last_stop)
+    for at, earlier in history {
+      for i, path in journal_files { write_file(path, earlier.files[i]) }
+      if at < first_safe {
+        expect refused_start().contains("has lost a withdrawal or a copy")
+      } else {
+        _ = start_daemon()
+        expect ok("list") + ok("copies") == earlier.reports
+        stop(last_stop)
+      }
     }
   })
 }

@@ -24,7 +24,9 @@ pub fn Tally.open(folder: Path, replayed: Int) -> Tally {
 }
 
 pub fn Tally.note(edit self, entries: Int) {
-  claim if succeeds { wal.BlockingLog.append returned _ }
+  claim if succeeds {
+    any wal.BlockingLog.append(_, record) returned _ { record == "{entries}".bytes }
+  }
 
   _ = @log.repair()  // If this doesn't work, the append says why.
   @log.append("{entries}")
