@@ -28,6 +28,7 @@ fn append_to_journal(record: [u8]) {
 }
 
 const journal_files: List<Text> = ["data/ledger.0", "data/ledger.1"]
+const tally_files: List<Text> = ["data/tally.0", "data/tally.1"]
 
 test "the daemon won't start from a journal whose last withdrawal is damaged" with scenarios {
   with_daemon(main.main, () => {
@@ -56,7 +57,7 @@ test "a data folder with no tally still opens" with scenarios {
     before = ok("list")
     power_loss()
 
-    for path in ["data/tally.0", "data/tally.1"] { remove_file(path) }
+    for path in tally_files { remove_file(path) }
     _ = start_daemon()
     expect ok("list") == before
   })
@@ -208,6 +209,67 @@ test "after any restarts, an earlier journal opens just if it has every withdraw
         expect ok("list") + ok("copies") == earlier.reports
         stop(last_stop)
       }
+    }
+  })
+}
+
+// From "… has only 7 of its 9 entries, …".
+fn lost_entries(message: Str) -> Size {
+  counts = (message.cut_text("has only ").1 else "").words().filter_map(word => word.to_int())
+  [left, noted] = counts else panic("README.md has no steps for this: {message}")
+  Size(noted - left)
+}
+
+test "however the journal is damaged, the steps in README.md bring back every withdrawal" (
+  seed: u16,
+  damage: Damage,
+  last_stop: Stop,
+) with scenarios {
+  set_time_limit(120s)
+  with_daemon(main.main, () => {
+    share_recordings()
+    stop(:asked)
+    backup = Map.of(journal_files + tally_files, path => (path, read_file_bytes(path) else []))
+    _ = start_daemon()
+
+    var rng = random.new(seed)
+    var wishes: List<(Text, Text, Text)> = [
+      ("Mere", "story", "research"),
+      ("Mere", "story", "teaching"),
+      ("Hēmi", "song", "radio"),
+    ]
+    rng.shuffle(edit wishes)
+    withdrawals = wishes.map(((speaker, _, use)) => "withdraw {speaker} --use {use}")
+    for at, withdrawal in withdrawals {
+      _ = ok(withdrawal)
+      if rng.below(3) == 0 { _ = ok("get song --use teaching --to Kura --out {at}") }
+    }
+
+    stop(last_stop)
+    for path in journal_files {
+      if rng.below(3) > 0 { damage_file(edit rng, path, damage) }
+    }
+
+    daemon = start_command("serve --data data")
+    if not becomes_true(1m, () => daemon.stderr().contains("listening")) {
+      to_repeat = if daemon.stderr().contains("the journal is damaged, in ledger.0 or ledger.1") {
+        for path, contents in backup { write_file(path, contents) }
+        withdrawals.size
+      } else {
+        for path in tally_files { remove_file(path) }
+        lost_entries(daemon.stderr())
+      }
+
+      _ = start_daemon()
+
+      // It's refused if the speaker or the use was lost as well.
+      for withdrawal in withdrawals.last_items(to_repeat) {
+        expect run_command(withdrawal).exit_code is 0 | 1
+      }
+    }
+
+    for (_, recording, use) in wishes {
+      expect run_command("get {recording} --use {use} --to Kura --out copy").exit_code == 1
     }
   })
 }
