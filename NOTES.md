@@ -2,8 +2,8 @@
 
 ## Open questions about the spec
 - **What counts as an accent or a letter, for a `check` line?** A stroke is an accent, so Søren is
-  like Soren. The apostrophes that Unicode calls letters, such as ʻ and ʼ, are dropped like any other.
-  Other letters stay, so Ŋata isn't like Ngata.
+  like Soren. The apostrophes that Unicode calls letters, such as ʻ and ʼ, are dropped like any
+  other. Other letters stay, so Ŋata isn't like Ngata.
 - **Is permission given for each recording, or for all of a speaker's?** It's given for each
   recording, so a new one permits nothing. A withdrawal may cover one, several or all of them.
 - **Which derived files does a withdrawal of one use set aside?** Those that were made for that
@@ -67,7 +67,7 @@
 - `get` refuses to replace a file, and saves the copy so that only its user can read it.
 - The daemon drops a client that stalls for ten minutes, or whose request is over 16 MiB. Neither
   limits a recording's size or a `wait`.
-- The daemon won't start if its journal has a whole entry that it can't replay, since that might be a
-  withdrawal.
+- The daemon won't start if its journal has a whole entry that it can't replay, since that might be
+  a withdrawal.
 - Log lines that nobody reads in time are dropped, so that they can't hold up a withdrawal.
 - The daemon exits if saving one change hangs for some 30 seconds.
