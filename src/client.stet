@@ -1,12 +1,12 @@
 // The staff's end of the socket. A function's result is the text to print.
 import error
-import file_changes
 import file_details
 import io
 import net
 import printf
 import system
 import ./names { Name }
+import ./new_file { NewFile }
 import ./protocol { Add, Get, Labels, Reply, Request, Wire }
 
 pub data Refused { reason: Text }
@@ -33,27 +33,19 @@ pub fn add(socket: Path, name: Name, speakers: Labels, path: Path) -> Text {
 }
 
 // The copy gets its name only once the daemon has released it, and only if that name is still free.
-pub fn get(socket: Path, request: Get, out: Setting) -> Text {
-  claim before file_changes.PendingFile.commit(_) { ask_to_keep returned _ }
+pub fn get(socket: Path, request: Get, out: Path) -> Text {
+  claim before system.Disk.publish(_, _, _) { ask_to_keep returned _ and NewFile.sync returned _ }
 
   // This keeps a copy that can't be saved from being listed as handed out.
-  if io.stat_no_follow("{out}") is not none { fail io.error("{out}", :exists) }
+  if io.stat_no_follow(out) is not none { fail io.error(out, :exists) }
 
-  // Check warns that this folder isn't in the limits. The runtime does allow it, to save `out`.
-  folder = io.Folder.open_to_edit("{out.parent_folder()}")
-  name: Str = out.cut_last('/').1 else out
-  options = file_changes.SaveOptions { overwrite: :nothing }
-  file_changes.with_uncommitted_file_in(folder, name, options, pending => {
-    var size = 0
-    var wire = download(socket, :get(request), piece => {
-      pending.file.write_at(size, piece) catch reason { fail folder.error(name, reason) }
-      size += piece.size
-    })
+  new_file.with_draft(out, file => {
+    var wire = download(socket, :get(request), piece => file.add(piece))
 
     // The sync may be long, and a withdrawal can't cut the copy off once it has been released.
-    pending.file.sync() catch reason { fail folder.error(name, reason) }
+    file.sync()
     receipt = ask_to_keep(edit wire)
-    pending.commit()
+    file.give_name()
     receipt
   })
 }

@@ -158,7 +158,7 @@ fn run(command: Command) -> Text {
       ""
     }
     :get(name, Get { use, to, out }) =>
-      client.get(socket(), protocol.Get { name, use, recipient: to }, out.setting())
+      client.get(socket(), protocol.Get { name, use, recipient: to }, out.path())
     :copies => client.ask(socket(), :copies)
     :show(name) => client.ask(socket(), :show(Named { name }))
     :list => client.ask(socket(), :list)

@@ -1,4 +1,5 @@
 import codec
+import io
 import net
 import sha256
 import tasks
@@ -50,6 +51,39 @@ test "nor does a copy replace a file that appears while it's on its way" with sc
 
     expect client.wait_for_exit(1m) == 3
     expect read_file("a") == "notes"
+  })
+}
+
+test "a copy isn't saved under a name that can only be a folder's" with scenarios {
+  with_daemon(main.main, () => {
+    share_recordings()
+    expect run_command("get story --use teaching --to Kura --out {each("a/", "a/.")}").exit_code
+      == 3
+    expect read_file("a") is none and ok("copies") == ""
+  })
+}
+
+type Mishap = refusal | name_taken | withdrawal | interrupt
+
+test "a copy that isn't kept leaves no part of itself behind" with scenarios {
+  with_daemon(main.main, () => {
+    share_recordings()
+    write_file("out/notes", "")
+    set_disk_fault(:slow(1s), optional: true)
+    mishap = each(Mishap.all)
+    use = if mishap is :refusal { "radio" } else { "teaching" }
+    client = start_command("get story --use {use} --to Kura --out out/a")
+    wait(500ms)
+    match mishap {
+      :refusal => {}
+      :name_taken => write_file("out/a", "")
+      :withdrawal => _ = ok("withdraw Mere")
+      :interrupt => client.signal(:int)
+    }
+
+    expect client.wait_for_exit(1m) is some(code) and code != 0
+    names = main_host().run_function(() => io.list_names("out").join(" ") catch e { panic("{e}") })
+    expect names == if mishap is :name_taken { "a notes" } else { "notes" }
   })
 }
 
