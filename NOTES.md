@@ -1,12 +1,11 @@
 # Notes
 
 ## Open questions about the spec
-- **What counts as an accent or a letter, for a `check` line?** A stroke is an accent, so Søren is
-  like Soren. The apostrophes that Unicode calls letters, such as ʻ and ʼ, are dropped like any
-  other. Other letters stay, so Ŋata isn't like Ngata.
-- **Should stalled clients other than `wait`s be limited too?** They aren't, since the ticket gives
-  no such limit. Hundreds of idle connections, or of suspended `get`s or `add`s, could fill the
-  places that waits leave, until they're dropped after ten minutes.
+- **Should the daemon refuse to start if damage has cost its journal only a `permit` or a
+  settlement?** It starts, as it did before, since that releases nothing. But the account then lacks
+  that wish, whose number goes to the next one, and that copy is open again.
+- **Are Te Kura and te kura one school, for `copies --open`?** No. Recipients are kept as they were
+  typed, and the ticket sorts them in byte order, so the two spellings are listed apart.
 
 ## What must always hold
 1. Something made from recordings permits only the uses that all its sources permit.
@@ -21,6 +20,11 @@
 8. A withdrawal lists every alike yes that it leaves, and takes none of them back.
 9. A daemon that starts has every withdrawal that it acknowledged, however often it was restarted
    before, unless its tally was lost or a backup restored.
+10. An account shows every acknowledged wish of its speaker, just as it was recorded. Taken in order,
+    its wishes give exactly what the speaker permits today.
+11. No yes that a withdrawal covered is given again without `--again`.
+12. A recalled copy stays open until staff settle that very copy. Settling permits nothing, and
+    drops no copy from a withdrawal's list.
 
 ## Other rules
 - Anyone who can open the socket may record a family's wishes. Staff are trusted to name a
@@ -32,16 +36,25 @@
 - `add` and `permit` refuse a new speaker or use with an invisible character, such as a soft hyphen.
   One that's already in the ledger can only be withdrawn by pasting it exactly.
 - A recording's speakers can't be changed. To correct them, withdraw it and add it under a new name.
-- `withdraw` with no `--recording` covers all of the speaker's, and with no `--use` every use.
+- Every `permit` or `withdraw` that takes effect is a wish, even a repeat. Wishes are numbered from
+  1, across all speakers. Those in an older data folder count like any others.
+- A note is kept as it's typed. One that's blank or has a control character is mistyped.
+- `withdraw` with no `--recording` covers all that the speaker was in at that time, and with no
+  `--use` every use, even a later one. It covers them whether or not the speaker had said yes.
+- A `permit` that would add a covered yes is refused whole without `--again`, and names the latest
+  withdrawal that covered one. A yes that already stands isn't added, so it needs no `--again`.
 - A withdrawal is refused whole if it names an unknown speaker, a recording that they aren't in, or
   a use that nobody has ever permitted, since that's probably a misspelling.
 - A withdrawal doesn't reach a near spelling, which could be another person. Nor does one from a
   recording reach the same bytes under another name, which is how speakers are corrected.
+- For a `check` line, a stroke is an accent, so Søren is like Soren. The apostrophes that Unicode
+  calls letters, such as ʻ and ʼ, are dropped like any other. Other letters stay, so Ŋata isn't like
+  Ngata.
 - There's one `check` line for each speaker and recording, sorted by those in byte order.
 - A withdrawal's list includes what earlier ones did to the same recordings, so it can be repeated.
 - If the disk can't save a withdrawal, it holds at once but isn't acknowledged. The daemon keeps
   trying to save it, and grants nothing and starts no copy until it has. If it's restarted before
-  then, it starts without that withdrawal.
+  then, it starts without that withdrawal, whose number goes to the next wish.
 - If the disk keeps a withdrawal from moving its files, it isn't acknowledged either. The daemon
   keeps trying to move them, and so does its next start.
 - A withdrawal of one use sets aside the files that were made for that use, and all that was made
@@ -53,6 +66,10 @@
 - A withdrawal waits up to 20 seconds for a client that has been told to keep a copy. One that's
   suspended for longer can still name its file after the acknowledgment, which lists it for recall.
 - Every copy of a file that's set aside is listed for recall, whatever it was handed out for.
+- `settle` is refused whole if a copy is unknown or was never recalled. Settling a copy again
+  succeeds, and keeps its first settlement.
+- A settlement is acknowledged only once it's saved, and one that the disk can't save changes
+  nothing.
 - Files that are set aside move to set-aside/ in the data folder, under their job's number. They're
   never deleted, and no command gives them out.
 - A failed command's errors may quote a recording. So their last 64 KiB are kept under the job's
@@ -66,6 +83,8 @@
 - A `wait` for which there's no room exits at once with 3, and leaves its job alone.
 - The daemon drops a client that stalls for ten minutes, or whose request is over 16 MiB. Neither
   limits a recording's size or a `wait`.
+- Stalled clients other than `wait`s aren't limited in number, so they can fill the daemon's places
+  until they're dropped.
 - The daemon won't start if its journal has a whole entry that it can't replay, since that might be
   a withdrawal.
 - Log lines that nobody reads in time are dropped, so that they can't hold up a withdrawal.
