@@ -1,9 +1,6 @@
 // Everything that can happen to the ledger, and the reasons for refusing it.
-import ./consents { Grant, Withdrawal }
+import ./consents { Grant, Permission, Stamp, Withdrawal, records_permission, records_withdrawal }
 import ./ledger { Content, FileId, HandedOut, Handout, Job, JobId, Ledger, Order, Outcome }
-
-// One speaker's yes to each of these uses of each of these recordings.
-pub data Permission { speaker: Text, recordings: List<Text>, uses: List<Text> }
 
 pub type Change =
   | add_recording(name: Text, speakers: List<Text>, content: Content)
@@ -90,13 +87,25 @@ pub fn check(ledger: Ledger, change: Change) {
 }
 
 // Applies a change that `check` has passed.
-pub fn apply(edit ledger: Ledger, change: Change) {
+pub fn apply(edit ledger: Ledger, change: Change, stamp: Stamp) {
   // A permission adds just what it names, a withdrawal takes just what it names, and no other
   // change touches anyone's wishes.
   claim every grant: Grant {
     ledger.consents.grants.has(grant)
       == (gives(change, grant)
         or ((old ledger).consents.grants.has(grant) and not takes_back(change, grant)))
+  }
+
+  // Each of those two is kept as the next wish, even if it's a repeat, and nothing else is.
+  spec next = (old ledger).consents.wishes.size
+  claim ledger.consents.wishes.size
+    == next + if change is :permit(_) | :withdraw(_) { 1 } else { 0 }
+  claim if change is :permit(permission) {
+    records_permission(ledger.consents.wishes[next], permission, stamp)
+  }
+
+  claim if change is :withdraw(withdrawal) {
+    records_withdrawal(ledger.consents.wishes[next], withdrawal, stamp, (old ledger).consents)
   }
 
   // The other changes are recorded as they're given.
@@ -119,8 +128,8 @@ pub fn apply(edit ledger: Ledger, change: Change) {
 
   match change {
     :add_recording(name, speakers, content) => ledger.add_recording(name, speakers, content)
-    :permit(permission) => grant_all(edit ledger, permission)
-    :withdraw(withdrawal) => ledger.withdraw(withdrawal)
+    :permit(permission) => ledger.permit(permission, stamp)
+    :withdraw(withdrawal) => ledger.withdraw(withdrawal, stamp)
     :submit(order) => {
       sources = order.inputs.map(input => ledger.find(input) else panic("check found each input"))
 
@@ -129,37 +138,6 @@ pub fn apply(edit ledger: Ledger, change: Change) {
     }
     :end_job(id, outcome) => ledger.end_job(id, outcome)
     :hand_out(handout) => ledger.hand_out(handout)
-  }
-}
-
-fn grant_all(edit ledger: Ledger, permission: Permission) {
-  claim every grant: Grant {
-    ledger.consents.grants.has(grant)
-      == (gives(:permit(permission), grant) or (old ledger).consents.grants.has(grant))
-  }
-
-  Permission { speaker, recordings, uses } = permission
-  for row, recording in recordings {
-    invariant every grant: Grant {
-      ledger.consents.grants.has(grant)
-        == ((old ledger).consents.grants.has(grant)
-          or (grant.speaker == speaker
-            and recordings[..row].has(grant.recording)
-            and uses.has(grant.use)))
-    }
-
-    spec earlier = ledger.consents.grants
-    for column, use in uses {
-      invariant every grant: Grant {
-        ledger.consents.grants.has(grant)
-          == (earlier.has(grant)
-            or (grant.speaker == speaker
-              and grant.recording == recording
-              and uses[..column].has(grant.use)))
-      }
-
-      ledger.grant(Grant { recording, speaker, use })
-    }
   }
 }
 

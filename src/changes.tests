@@ -1,10 +1,11 @@
 import random
 
 const content = Content { size: 0, sha256: "" }
+const stamp = Stamp { at: Moment.epoch(), user: 0 }
 
 fn make(edit ledger: Ledger, change: Change) {
   check(ledger, change)
-  apply(edit ledger, change)
+  apply(edit ledger, change, stamp)
 }
 
 fn order(name: Str, use: Str, inputs: [Text]) -> Change {

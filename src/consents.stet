@@ -3,6 +3,9 @@
 // One speaker's yes to one use of one recording.
 pub data Grant { recording: Text, speaker: Text, use: Text }
 
+// One speaker's yes to each of these uses of each of these recordings.
+pub data Permission { speaker: Text, recordings: List<Text>, uses: List<Text> }
+
 // What a speaker takes back. An empty list stands for all of them.
 pub data Withdrawal { speaker: Text, recordings: List<Text> = [], uses: List<Text> = [] }
 
@@ -12,12 +15,50 @@ pub fn Withdrawal.covers(self, grant: Grant) -> Bool {
     and (@uses.is_empty() or @uses.has(grant.use))
 }
 
+// When a change was made, and the Unix user who asked for it.
+pub data Stamp { at: Moment, user: Int? }
+
+pub type WishKind = gave | withdrew
+
+// A permission or a withdrawal that took effect. `recordings` has all that it covered at the time,
+// but a withdrawal with no `uses` covers every use, even a later one.
+pub data Wish {
+  kind: WishKind,
+  speaker: Text,
+  recordings: Set<Text>,
+  uses: List<Text>,
+  stamp: Stamp,
+}
+
+pub fn Wish.is_for_all_uses(self) -> Bool { @kind is :withdrew and @uses.is_empty() }
+
+pub spec fn mentions(wish: Wish, grant: Grant) -> Bool {
+  grant.speaker == wish.speaker
+    and wish.recordings.has(grant.recording)
+    and (wish.uses.has(grant.use) or (wish.kind is :withdrew and wish.uses.size == 0))
+}
+
+// Whether the yes is left standing once the wishes are taken in order.
+spec fn stands_after(wishes: [Wish], grant: Grant) -> Bool {
+  last = wishes.last() else return false
+  if mentions(last, grant) { return last.kind is :gave }
+  stands_after(wishes[..wishes.size - 1], grant)
+}
+
 pub type Consents {
   pub readonly speakers: Map<Text, List<Text>> = Map(),
   pub readonly grants: Set<Grant> = Set(),
   // Every use that has ever been granted, even if it was withdrawn later.
   pub readonly known_uses: Set<Text> = Set(),
+  // Everyone's, in the order that they took effect.
+  pub readonly wishes: List<Wish> = [],
 }
+  // The wishes give exactly what's permitted today.
+  claim every grant: Grant { @grants.has(grant) == stands_after(@wishes, grant) }
+  // Each yes is from a speaker in that recording, so none is waiting for a recording to be added.
+  claim every grant in @grants {
+    @speakers.get(grant.recording) is some(all) and all.has(grant.speaker)
+  }
   // Otherwise the withdrawal of a use could be refused as a misspelling.
   claim every grant in @grants { @known_uses.has(grant.use) }
 
@@ -41,6 +82,19 @@ pub fn Consents.speaks_in(self, speaker: Str, recording: Str) -> Bool {
   @speakers.get(recording) is some(speakers) and speakers.has(speaker)
 }
 
+// The recordings that the withdrawal names, or else all that its speaker is in.
+pub fn Consents.covered_by(self, withdrawal: Withdrawal) -> Set<Text> {
+  claim every name: Text { result.has(name) == would_cover(self, withdrawal, name) }
+
+  if not withdrawal.recordings.is_empty() { return Set.of(withdrawal.recordings) }
+  Set.of(@speakers.keys().filter(name => @speaks_in(withdrawal.speaker, name)))
+}
+
+spec fn would_cover(consents: Consents, withdrawal: Withdrawal, recording: Text) -> Bool {
+  withdrawal.recordings.has(recording)
+    or (withdrawal.recordings.size == 0 and consents.speaks_in(withdrawal.speaker, recording))
+}
+
 pub fn Consents.add_recording(edit self, recording: Str, speakers: [Text]) {
   require not @speakers.has(recording)
   claim @speakers.get(recording) == speakers and identical(@grants, old @grants)
@@ -48,19 +102,78 @@ pub fn Consents.add_recording(edit self, recording: Str, speakers: [Text]) {
   @speakers[recording] = speakers
 }
 
-pub fn Consents.grant(edit self, grant: Grant) {
-  claim every other: Grant {
-    @grants.has(other) == (other == grant or (old @grants).has(other))
+pub fn Consents.permit(edit self, permission: Permission, stamp: Stamp) {
+  require permission.recordings.all(name => @speaks_in(permission.speaker, name))
+  claim every grant: Grant {
+    @grants.has(grant) == (says_yes_to(permission, grant) or (old @grants).has(grant))
   }
 
-  @grants.add(grant)
-  @known_uses.add(grant.use)
+  Permission { speaker, recordings, uses } = permission
+  for row, recording in recordings {
+    invariant every grant: Grant {
+      @grants.has(grant)
+        == ((old @grants).has(grant)
+          or (grant.speaker == speaker
+            and recordings[..row].has(grant.recording)
+            and uses.has(grant.use)))
+    }
+
+    spec earlier = @grants
+    for column, use in uses {
+      invariant every grant: Grant {
+        @grants.has(grant)
+          == (earlier.has(grant)
+            or (grant.speaker == speaker
+              and grant.recording == recording
+              and uses[..column].has(grant.use)))
+      }
+
+      @grants.add(Grant { recording, speaker, use })
+      @known_uses.add(use)
+    }
+  }
+
+  @wishes.push(Wish { kind: :gave, speaker, recordings: Set.of(recordings), uses, stamp })
 }
 
-pub fn Consents.withdraw(edit self, withdrawal: Withdrawal) {
+pub spec fn says_yes_to(permission: Permission, grant: Grant) -> Bool {
+  grant.speaker == permission.speaker
+    and permission.recordings.has(grant.recording)
+    and permission.uses.has(grant.use)
+}
+
+pub fn Consents.withdraw(edit self, withdrawal: Withdrawal, stamp: Stamp) {
   claim every grant: Grant {
     @grants.has(grant) == ((old @grants).has(grant) and not withdrawal.covers(grant))
   }
 
+  Withdrawal { speaker, uses, .. } = withdrawal
+  recordings = @covered_by(withdrawal)
   @grants.retain(grant => not withdrawal.covers(grant))
+  @wishes.push(Wish { kind: :withdrew, speaker, recordings, uses, stamp })
+}
+
+// Whether the wish is the record of just that permission.
+pub spec fn records_permission(wish: Wish, permission: Permission, stamp: Stamp) -> Bool {
+  wish.kind is :gave
+    and wish.speaker == permission.speaker
+    and (every name: Text { wish.recordings.has(name) == permission.recordings.has(name) })
+    and wish.uses == permission.uses
+    and wish.stamp == stamp
+}
+
+// Whether the wish is the record of just that withdrawal, made when the consents were `before`.
+pub spec fn records_withdrawal(
+  wish: Wish,
+  withdrawal: Withdrawal,
+  stamp: Stamp,
+  before: Consents,
+) -> Bool {
+  wish.kind is :withdrew
+    and wish.speaker == withdrawal.speaker
+    and (every name: Text {
+      wish.recordings.has(name) == would_cover(before, withdrawal, name)
+    })
+    and wish.uses == withdrawal.uses
+    and wish.stamp == stamp
 }

@@ -1,9 +1,14 @@
+const stamp = Stamp { at: Moment.epoch(), user: 0 }
+
 fn agreed_to_everything() -> Consents {
   var consents = Consents.new()
   for recording in ["song", "story"] {
     consents.add_recording(recording, ["hēmi", "mere"])
     for speaker in ["hēmi", "mere"] {
-      for use in ["research", "teaching"] { consents.grant(Grant { recording, speaker, use }) }
+      consents.permit(
+        Permission { speaker, recordings: [recording], uses: ["research", "teaching"] },
+        stamp,
+      )
     }
   }
 
@@ -12,7 +17,7 @@ fn agreed_to_everything() -> Consents {
 
 fn left_after(withdrawal: Withdrawal) -> Text {
   var consents = agreed_to_everything(), left = List<Text>()
-  consents.withdraw(withdrawal)
+  consents.withdraw(withdrawal, stamp)
   for recording in ["song", "story"] {
     for use in ["research", "teaching"] {
       if consents.permits(recording, use) { left.push("{recording}:{use}") }
@@ -25,10 +30,10 @@ fn left_after(withdrawal: Withdrawal) -> Text {
 test "a use takes a yes from every speaker" {
   var consents = Consents.new()
   consents.add_recording("story", ["hēmi", "mere"])
-  consents.grant(Grant { recording: "story", speaker: "hēmi", use: "teaching" })
+  consents.permit(Permission { speaker: "hēmi", recordings: ["story"], uses: ["teaching"] }, stamp)
   expect not consents.permits("story", "teaching")
 
-  consents.grant(Grant { recording: "story", speaker: "mere", use: "teaching" })
+  consents.permit(Permission { speaker: "mere", recordings: ["story"], uses: ["teaching"] }, stamp)
   expect consents.permits("story", "teaching")
   expect not consents.permits("story", "research")
 }
@@ -49,4 +54,21 @@ test "a withdrawal takes just what it names, or everything if it names nothing" 
     == "song:research story:research story:teaching"
   expect left_after(Withdrawal { speaker: "tama" })
     == "song:research song:teaching story:research story:teaching"
+}
+
+test "each wish is kept, even a repeat, with the recordings that it covered at the time" {
+  var consents = Consents.new()
+  consents.add_recording("story", ["mere"])
+  consents.add_recording("song", ["hēmi"])
+  consents.permit(
+    Permission { speaker: "hēmi", recordings: ["song", "song"], uses: ["radio"] },
+    stamp,
+  )
+  consents.withdraw(Withdrawal { speaker: "mere" }, stamp)
+  consents.add_recording("later", ["mere"])
+  consents.withdraw(Withdrawal { speaker: "mere" }, stamp)
+
+  expect consents.wishes.map(
+    wish => "{wish.speaker} {wish.kind.name} {wish.recordings.keys().join(" ")}"
+  ) == ["hēmi gave song", "mere withdrew story", "mere withdrew story later"]
 }

@@ -7,8 +7,8 @@ import runtime
 import serving
 import tasks
 import unix
-import ./changes { Change, Permission, Refusal }
-import ./consents { Withdrawal }
+import ./changes { Change, Refusal }
+import ./consents { Permission, Withdrawal }
 import ./ledger { Content, Order }
 import ./names { Label, Name }
 import ./office { Books, Office }

@@ -1,5 +1,5 @@
 // The recordings, the jobs that were run on them, and what each file may be used for.
-import ./consents { Consents, Grant, Withdrawal }
+import ./consents { Consents, Grant, Permission, Stamp, Withdrawal, says_yes_to }
 
 pub data Content { size: Size, sha256: Text }
 
@@ -44,8 +44,6 @@ pub type Ledger {
 }
   claim every name, _ in @consents.speakers { @originals.has(name) }
   claim every name, id in @job_ids { id < @jobs.size and @jobs[id].order.name == name }
-  // Each yes is from a speaker in that recording, so none is waiting for a recording to be added.
-  claim every grant in @consents.grants { @consents.speaks_in(grant.speaker, grant.recording) }
   // Each job carries the restrictions of each of its sources.
   claim every id, job in @jobs {
     every source in job.sources { inherits(@jobs, id, source) }
@@ -69,12 +67,18 @@ pub type Ledger {
   claim every each in @copies {
     each.is_recalled or file_permits(@consents, @jobs, each.handout.file, each.handout.use)
   }
-  // Only `grant` adds a yes, and only `withdraw` takes one away.
-  claim every method except [grant] {
+  // Only `permit` adds a yes, and only `withdraw` takes one away.
+  claim every method except [permit] {
     every grant in @consents.grants { (old @consents).grants.has(grant) }
   }
   claim every method except [withdraw] {
     every grant in (old @consents).grants { @consents.grants.has(grant) }
+  }
+  // No wish is changed, dropped or given another number.
+  claim every method {
+    every id, wish in (old @consents).wishes {
+      id < @consents.wishes.size and identical(@consents.wishes[id], wish)
+    }
   }
   // No recording is replaced, and no speaker is dropped from one.
   claim every method {
@@ -190,13 +194,13 @@ pub fn Ledger.add_recording(edit self, name: Str, speakers: [Text], content: Con
   @originals[name] = content
 }
 
-pub fn Ledger.grant(edit self, grant: Grant) {
-  require @consents.speaks_in(grant.speaker, grant.recording)
-  claim every other: Grant {
-    @consents.grants.has(other) == (other == grant or (old @consents).grants.has(other))
+pub fn Ledger.permit(edit self, permission: Permission, stamp: Stamp) {
+  claim every grant: Grant {
+    @consents.grants.has(grant)
+      == (says_yes_to(permission, grant) or (old @consents).grants.has(grant))
   }
 
-  @consents.grant(grant)
+  @consents.permit(permission, stamp)
 }
 
 pub fn Ledger.submit(edit self, order: Order, sources: [FileId]) {
@@ -245,7 +249,7 @@ pub fn Ledger.hand_out(edit self, handout: Handout) {
 }
 
 // Takes back permission, withdraws the jobs that depended on it, and recalls their copies.
-pub fn Ledger.withdraw(edit self, withdrawal: Withdrawal) {
+pub fn Ledger.withdraw(edit self, withdrawal: Withdrawal, stamp: Stamp) {
   claim every grant: Grant {
     @consents.grants.has(grant)
       == ((old @consents).grants.has(grant) and not withdrawal.covers(grant))
@@ -289,7 +293,7 @@ pub fn Ledger.withdraw(edit self, withdrawal: Withdrawal) {
     }
   }
 
-  @consents.withdraw(withdrawal)
+  @consents.withdraw(withdrawal, stamp)
 
   // A job comes after its sources, so one pass reaches all that was made from a withdrawn file.
   for id in 0..@jobs.size {

@@ -1,8 +1,9 @@
 const content = Content { size: 0, sha256: "" }
+const stamp = Stamp { at: Moment.epoch(), user: 0 }
 
-fn Ledger.share(edit self, recording: Str, speaker: Str, uses: [Str]) {
+fn Ledger.share(edit self, recording: Str, speaker: Str, uses: [Text]) {
   @add_recording(recording, [speaker], content)
-  for use in uses { @grant(Grant { recording, speaker, use }) }
+  @permit(Permission { speaker, recordings: [recording], uses }, stamp)
 }
 
 fn Ledger.file(self, name: Str) -> FileId { @find(name) else panic("the test added that file") }
@@ -44,13 +45,13 @@ test "an output permits what all of its sources permit" {
 
 test "permission that's given later reaches what was already made" {
   var ledger = sample()
-  ledger.grant(Grant { recording: "story", speaker: "mere", use: "radio" })
+  ledger.permit(Permission { speaker: "mere", recordings: ["story"], uses: ["radio"] }, stamp)
   expect ledger.uses("lesson") == "radio teaching"
 }
 
 test "a withdrawal takes what was made for that use, and all that was made from it" {
   var ledger = sample()
-  ledger.withdraw(Withdrawal { speaker: "mere", uses: ["research"] })
+  ledger.withdraw(Withdrawal { speaker: "mere", uses: ["research"] }, stamp)
   expect ledger.withdrawn() == "transcript lesson"
   expect ledger.uses("lesson") == "" and ledger.uses("clip") == "teaching"
   expect ledger.uses("jingle") == "radio teaching"
@@ -61,14 +62,14 @@ test "a withdrawal stops a job that hasn't ended" {
   ledger.start("quiz", "teaching", ["lesson"])
   expect ledger.jobs[4].is_pending()
 
-  ledger.withdraw(Withdrawal { speaker: "hēmi" })
+  ledger.withdraw(Withdrawal { speaker: "hēmi" }, stamp)
   expect not ledger.jobs[4].is_pending()
 }
 
 test "permission that's given again brings nothing back" {
   var ledger = sample()
-  ledger.withdraw(Withdrawal { speaker: "mere" })
-  ledger.grant(Grant { recording: "story", speaker: "mere", use: "teaching" })
+  ledger.withdraw(Withdrawal { speaker: "mere" }, stamp)
+  ledger.permit(Permission { speaker: "mere", recordings: ["story"], uses: ["teaching"] }, stamp)
   expect ledger.uses("story") == "teaching" and ledger.uses("clip") == ""
 }
 
@@ -81,7 +82,7 @@ test "a withdrawal recalls the copies for that use, and every copy of what's set
     }
   }
 
-  ledger.withdraw(Withdrawal { speaker: "mere", uses: ["research"] })
+  ledger.withdraw(Withdrawal { speaker: "mere", uses: ["research"] }, stamp)
   recalled = ledger.copies.filter(each => each.is_recalled).map(each => copy each.handout.recipient)
   expect recalled.join(" ")
     == "story:research transcript:research transcript:teaching clip:research"

@@ -33,7 +33,7 @@ claim never uses office.Books.commit except [daemon.handle, runner.run_job]
 // The ledger changes only by a commit, or by replaying the journal of earlier ones.
 claim never uses changes.apply except [office.Books.commit, office.Books.open]
 claim never uses ledger.Ledger.add_recording except [changes.apply]
-claim never uses ledger.Ledger.grant except [changes.apply]
+claim never uses ledger.Ledger.permit except [changes.apply]
 claim never uses ledger.Ledger.withdraw except [changes.apply]
 claim never uses ledger.Ledger.submit except [changes.apply]
 claim never uses ledger.Ledger.end_job except [changes.apply]

@@ -5,6 +5,7 @@ import error
 import tasks
 import server/wal
 import ./changes { Change, Refusal }
+import ./consents { Stamp }
 import ./ledger { Content, CopyId, FileId, Handout, JobId, Ledger }
 import ./reports
 import ./tally { Tally }
@@ -13,6 +14,8 @@ import ./tally { Tally }
 data Entry { at: Moment, user: Int?, change: Change }
 
 Entry is Bytes { is_saved = true }
+
+fn Entry.stamp(self) -> Stamp { Stamp { at: @at, user: @user } }
 
 // Something that takes a while, and needs permission for all of that time.
 pub type Work = running(JobId) | sending(CopyId)
@@ -66,7 +69,7 @@ pub fn Books.open(folder: Path) -> Books {
   journal = wal.open_blocking(folder, "ledger", record => {
     entry = bytes.try_decode<Entry>(record) else return false
     changes.check(ledger, entry.change) catch _ { return false }
-    changes.apply(edit ledger, entry.change)
+    changes.apply(edit ledger, entry.change, entry.stamp())
     entry_count += 1
     true
   })
@@ -80,7 +83,7 @@ pub fn Books.check(self, change: Change) fails Refusal { changes.check(@ledger, 
 // change is accepted until that one has been saved.
 pub fn Books.commit(edit self, change: Change, user: Int?) fails Refusal | error.Error {
   // Just this change is applied, once it has been checked and, unless it only restricts, saved.
-  claim before changes.apply(_, applied) {
+  claim before changes.apply(_, applied, _) {
     applied == change
       and changes.check(change: change) returned _
       and (change is :withdraw(_) | :end_job(_, :failed(_, _)) or is_saved(change))
@@ -110,15 +113,16 @@ pub fn Books.commit(edit self, change: Change, user: Int?) fails Refusal | error
   claim if succeeds { @entry_count == old @entry_count + (old @unsaved).size + 1 }
 
   changes.check(@ledger, change)
-  record = bytes.encode(Entry { at: Clock.now(), user, change })
+  entry = Entry { at: Clock.now(), user, change }
+  record = bytes.encode(entry)
   if change.only_restricts() {
-    @apply(change)
+    @apply(entry)
     @unsaved.push_back(record)
     @catch_up()
   } else {
     @catch_up()
     @save(record)
-    @apply(change)
+    @apply(entry)
   }
 
   if change is :withdraw(_) | :hand_out(_) { @tally.note(@entry_count) }
@@ -138,8 +142,8 @@ fn Books.save(edit self, record: [u8]) {
   @entry_count += 1
 }
 
-fn Books.apply(edit self, change: Change) {
-  changes.apply(edit @ledger, change)
+fn Books.apply(edit self, entry: Entry) {
+  changes.apply(edit @ledger, entry.change, entry.stamp())
   changed.wake_all()
 }
 

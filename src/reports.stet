@@ -2,7 +2,7 @@
 import json
 import ./changes
 import ./consents { Grant, Withdrawal }
-import ./ledger { Content, FileId, Handout, Job, Ledger, is_about, reaches }
+import ./ledger { Content, FileId, Handout, Job, Ledger, reaches }
 import ./names { likeness }
 
 pub type Topic =
@@ -155,7 +155,7 @@ fn affected_by(ledger: Ledger, withdrawal: Withdrawal) -> Affected {
     }
   }
 
-  recordings = recordings_of(ledger, withdrawal)
+  recordings = ledger.consents.covered_by(withdrawal)
   withdrawn = ids_below(ledger.jobs.size).filter(id => {
     job = ledger.jobs[id]
     job.is_withdrawn
@@ -192,17 +192,6 @@ fn copies(ledger: Ledger, ids: [Int]) -> Text {
   }
 
   report
-}
-
-fn recordings_of(ledger: Ledger, withdrawal: Withdrawal) -> Set<Text> {
-  claim every name: Text {
-    if is_about(withdrawal, ledger.consents, name) { result.has(name) }
-  }
-
-  if not withdrawal.recordings.is_empty() { return Set.of(withdrawal.recordings) }
-  Set.of(
-    ledger.originals.keys().filter(name => ledger.consents.speaks_in(withdrawal.speaker, name))
-  )
 }
 
 fn granted_uses(ledger: Ledger, speaker: Str, recording: Str) -> Text {

@@ -1,6 +1,7 @@
 // What a withdrawal says that it may have missed.
 import random
 import server/scenarios { run_command, write_file }
+import ./consents { Permission, Stamp }
 import ./ledger { Content }
 import ./main
 import ./scene { ok, refused, with_daemon }
@@ -116,15 +117,16 @@ fn some_of(edit rng: random.Rng, names: [Text], percent: Int) -> List<Text> {
   picked
 }
 
+const stamp = Stamp { at: Moment.epoch(), user: 0 }
+
 fn drawn_ledger(edit rng: random.Rng) -> Ledger {
   var drawn = Ledger.new()
   for recording, kind in recording_kinds {
     speakers = some_of(edit rng, speaker_kinds.keys(), 60)
     drawn.add_recording(recording, speakers, Content { size: 1, sha256: "{kind}" })
     for speaker in speakers {
-      for use in some_of(edit rng, use_kinds.keys(), 60) {
-        drawn.grant(Grant { recording, speaker, use })
-      }
+      uses = some_of(edit rng, use_kinds.keys(), 60)
+      drawn.permit(Permission { speaker, recordings: [recording], uses }, stamp)
     }
   }
 
@@ -143,7 +145,7 @@ test "any withdrawal's list ends with just the alike yeses that it left, in orde
     recordings = some_of(edit rng, theirs, 30)
     uses = some_of(edit rng, use_kinds.keys(), 30)
     withdrawal = Withdrawal { speaker, recordings, uses }
-    drawn.withdraw(withdrawal)
+    drawn.withdraw(withdrawal, stamp)
 
     var expected = List<Text>()
     for other in speaker_kinds.keys().sorted() {
