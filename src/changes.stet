@@ -208,13 +208,16 @@ fn check_speaks_in(ledger: Ledger, speaker: Str, recordings: [Text]) {
   }
 }
 
-// A misspelled withdrawal would take nothing back, so it mustn't be acknowledged.
-fn check_withdrawal(ledger: Ledger, withdrawal: Withdrawal) {
-  Withdrawal { speaker, recordings, uses } = withdrawal
+pub fn check_speaker_is_known(ledger: Ledger, speaker: Str) {
   if not ledger.consents.speakers.any((_, all) => all.has(speaker)) {
     fail Refusal.unknown_speaker(speaker)
   }
+}
 
+// A misspelled withdrawal would take nothing back, so it mustn't be acknowledged.
+fn check_withdrawal(ledger: Ledger, withdrawal: Withdrawal) {
+  Withdrawal { speaker, recordings, uses } = withdrawal
+  check_speaker_is_known(ledger, speaker)
   check_speaks_in(ledger, speaker, recordings)
   for use in uses {
     if not ledger.consents.known_uses.has(use) { fail Refusal.unknown_use(use) }

@@ -171,6 +171,7 @@ fn handle(vault: Vault, edit wire: Wire, user: Int) {
     :add(request) => add(vault, edit wire, request, user)
     :permit(request) => permit(request, user)
     :withdraw(request) => withdraw(vault, request, user)
+    :account(request) => Office.report(:account(names.key(request.speaker)))
     :run(request) => submit(request, user)
     :wait(job) => wait_for(wire, job.name)
     :cancel(job) => cancel(job.name, user)
@@ -206,7 +207,7 @@ fn permit(request: Permit, user: Int) -> Text {
   speaker = names.key(request.speaker)
   recordings = request.recordings.map(name => Text(name))
   Office.commit(:permit(Permission { speaker, recordings, uses: names.keys(request.uses) }), user)
-  Office.report(:wishes(speaker, recordings))
+  Office.report(:permits(speaker, recordings))
 }
 
 fn withdraw(vault: Vault, request: Withdraw, user: Int) -> Text {

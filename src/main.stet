@@ -45,6 +45,7 @@ type Command =
   | add(name: Name, file: cli.File, Add)  // store an original recording
   | permit(speaker: Label, Permit)        // record a speaker's permission
   | withdraw(speaker: Label, Withdraw)    // take permission back, and list what that affects
+  | account(speaker: Label)               // list a speaker's recordings, wishes, jobs and copies
   // queue the command that follows --, and keep what it prints as NAME
   | run(name: Name, command: Words, Run)
   | wait(name: Name)                  // wait for a job, and say how it ended
@@ -149,6 +150,7 @@ fn run(command: Command) -> Text {
       client.ask(socket(), :permit(protocol.Permit { speaker, recordings, uses }))
     :withdraw(speaker, Withdraw { recordings, uses }) =>
       client.ask(socket(), :withdraw(protocol.Withdraw { speaker, recordings, uses }))
+    :account(speaker) => client.ask(socket(), :account(protocol.Account { speaker }))
     :run(name, words, Run { use, inputs }) =>
       client.ask(socket(), :run(protocol.Run { name, use, inputs, command: words }))
     :wait(name) => client.ask(socket(), :wait(Named { name }))

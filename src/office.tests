@@ -1,3 +1,4 @@
+import codec
 import random
 import server/scenarios {
   becomes_true, main_host, power_loss, read_file_bytes, remove_file, run_command, set_disk_fault,
@@ -25,6 +26,38 @@ test "the daemon won't start from a journal with an entry that it can't replay" 
 fn append_to_journal(record: [u8]) {
   var journal = wal.open_blocking("data", "ledger", _ => true)
   journal.append(record)
+}
+
+// The entries of a release that kept no wishes. Mere is added to `a`, permits teaching and radio,
+// withdraws every use, and permits teaching again.
+const older_entries: List<Text> = [
+  "838a3ead422073001e47e526a5836406c3f11f416161446d657265822ea9fcfa584039386561366534663231"
+    + "3666326662346236396666663962336134343834326333383638366361363835663366353564633438633564"
+    + "3366623131303762653403",
+  "838a3ead422073001ecefd26a5836406c1cecd83fd0146250bce62487465616368696e6745726164696f6141"
+    + "61446d657265",
+  "838a3ead422073001ee66636a5836406c1399c83fd0146250bce6060446d657265",
+  "838a3ead422073001e3ac745a5836406c1cecd83fd0146250bce61487465616368696e67614161446d657265",
+]
+
+test "an older journal's wishes are numbered, and have the times and users that were saved"
+    with scenarios {
+  with_daemon(main.main, () => {
+    power_loss()
+    for entry in older_entries {
+      record = codec.from_hex(entry) else panic("it's hex")
+      main_host().run_function(() => append_to_journal(record) catch e { panic("{e}") })
+    }
+
+    _ = start_daemon()
+    expect ok("account Mere") == """
+      permits\tmere\ta\tteaching
+      gave\twish 1\ta\tradio, teaching\t2027-01-08T00:00:34.553294Z\tuser 0\t(no note)
+      withdrew\twish 2\ta\t(all uses)\t2027-01-08T00:00:35.563238Z\tuser 0\t(no note)
+      gave\twish 3\ta\tteaching\t2027-01-08T00:00:36.570938Z\tuser 0\t(no note)
+
+      """
+  })
 }
 
 const journal_files: List<Text> = ["data/ledger.0", "data/ledger.1"]

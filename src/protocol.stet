@@ -26,6 +26,7 @@ pub type Words = List<Text> where it.size > 0, "is needed"
 pub data Add { name: Name, speakers: Labels, size: Size }
 pub data Permit { speaker: Label, recordings: Names, uses: Labels }
 pub data Withdraw { speaker: Label, recordings: List<Name> = [], uses: List<Label> = [] }
+pub data Account { speaker: Label }
 pub data Get { name: Name, use: Label, recipient: Label }
 pub data Run { name: Name, use: Label, inputs: Names, command: Words }
 pub data Named { name: Name }
@@ -34,6 +35,7 @@ pub type Request =
   | add(Add)
   | permit(Permit)
   | withdraw(Withdraw)
+  | account(Account)
   | run(Run)
   | wait(Named)
   | cancel(Named)

@@ -1,7 +1,7 @@
 // What staff are told about the ledger.
 import json
 import ./changes
-import ./consents { Grant, Withdrawal }
+import ./consents { Grant, Stamp, Withdrawal }
 import ./ledger { Content, FileId, Handout, Job, Ledger, reaches }
 import ./names { likeness }
 
@@ -9,16 +9,18 @@ pub type Topic =
   | everything
   | copies
   | file(Text)
-  | wishes(speaker: Text, recordings: List<Text>)
+  | permits(speaker: Text, recordings: List<Text>)
   | withdrawal(Withdrawal)
+  | account(speaker: Text)
 
 pub fn write(ledger: Ledger, topic: Topic) -> Text {
   match topic {
     :everything => list(ledger)
     :copies => copies(ledger, ids_below(ledger.copies.size))
     :file(name) => show(ledger, changes.find(ledger, name))
-    :wishes(speaker, recordings) => wishes(ledger, speaker, recordings)
+    :permits(speaker, recordings) => permits(ledger, speaker, recordings)
     :withdrawal(withdrawal) => after_withdrawal(ledger, withdrawal)
+    :account(speaker) => account(ledger, speaker)
   }
 }
 
@@ -67,7 +69,7 @@ fn show(ledger: Ledger, file: FileId) -> Text {
   report
 }
 
-fn wishes(ledger: Ledger, speaker: Str, recordings: [Text]) -> Text {
+fn permits(ledger: Ledger, speaker: Str, recordings: [Text]) -> Text {
   recordings
     .map(name => "permits\t{speaker}\t{name}\t{granted_uses(ledger, speaker, name)}\n")
     .join("")
@@ -75,13 +77,88 @@ fn wishes(ledger: Ledger, speaker: Str, recordings: [Text]) -> Text {
 
 fn after_withdrawal(ledger: Ledger, withdrawal: Withdrawal) -> Text {
   affected = affected_by(ledger, withdrawal)
-  var report = wishes(ledger, withdrawal.speaker, affected.recordings.keys())
-  for id in affected.jobs {
+  permits(ledger, withdrawal.speaker, affected.recordings.keys())
+    + jobs(ledger, affected.jobs)
+    + copies(ledger, affected.copies)
+    + warnings(near_misses(ledger, withdrawal))
+}
+
+fn account(ledger: Ledger, speaker: Str) -> Text {
+  changes.check_speaker_is_known(ledger, speaker)
+  theirs = holdings_of(ledger, speaker)
+  permits(ledger, speaker, theirs.recordings.keys().sorted())
+    + wishes(ledger, theirs.wishes)
+    + jobs(ledger, theirs.jobs)
+    + copies(ledger, theirs.copies)
+    + warnings(near_misses(ledger, Withdrawal { speaker }))
+}
+
+data Holdings { recordings: Set<Text>, wishes: List<Int>, jobs: List<Int>, copies: List<Int> }
+
+fn holdings_of(ledger: Ledger, speaker: Str) -> Holdings {
+  // It has all that's theirs, and nothing that's only another's.
+  claim every name: Text {
+    result.recordings.has(name) == ledger.consents.speaks_in(speaker, name)
+  }
+
+  claim every id, wish in ledger.consents.wishes {
+    result.wishes.has(id) == (wish.speaker == speaker)
+  }
+
+  claim every id in 0..ledger.jobs.size {
+    result.jobs.has(id) == has_voice_of(ledger, :output(id), speaker)
+  }
+
+  claim every id, each in ledger.copies {
+    result.copies.has(id) == has_voice_of(ledger, each.handout.file, speaker)
+  }
+
+  recordings = ledger.consents.covered_by(Withdrawal { speaker })
+  all_wishes = ledger.consents.wishes
+  Holdings {
+    recordings,
+    wishes: ids_below(all_wishes.size).filter(id => all_wishes[id].speaker == speaker),
+    jobs: ids_below(ledger.jobs.size).filter(id => comes_from(ledger, :output(id), recordings)),
+    copies: ids_below(ledger.copies.size)
+      .filter(id => comes_from(ledger, ledger.copies[id].handout.file, recordings)),
+  }
+}
+
+spec fn has_voice_of(ledger: Ledger, file: FileId, speaker: Str) -> Bool {
+  match file {
+    :recording(name) => ledger.consents.speaks_in(speaker, name)
+    :output(id) => id < ledger.jobs.size
+      and any name in ledger.jobs[id].recordings { ledger.consents.speaks_in(speaker, name) }
+  }
+}
+
+// A line for each wish and each recording that it covered.
+fn wishes(ledger: Ledger, ids: [Int]) -> Text {
+  var report = ""
+  for id in ids {
+    wish = ledger.consents.wishes[id]
+    uses = if wish.is_for_all_uses() { "(all uses)" } else { show_uses(wish.uses) }
+    details = "{uses}\t{show_stamp(wish.stamp)}\t(no note)"
+    for recording in wish.recordings.keys().sorted() {
+      report.add("{wish.kind.name}\twish {id + 1}\t{recording}\t{details}\n")
+    }
+  }
+
+  report
+}
+
+fn show_stamp(stamp: Stamp) -> Text {
+  if stamp.user is some(user) { "{stamp.at}\tuser {user}" } else { "{stamp.at}\t(no user)" }
+}
+
+fn jobs(ledger: Ledger, ids: [Int]) -> Text {
+  var report = ""
+  for id in ids {
     job = ledger.jobs[id]
     report.add("{state_of(job)}\tjob {id}\t{job.order.name}\n")
   }
 
-  report + copies(ledger, affected.copies) + warnings(near_misses(ledger, withdrawal))
+  report
 }
 
 // The yeses that the withdrawal left, but would have taken back if alike things were the same.

@@ -1,6 +1,7 @@
 // Helpers for the tests that run the real daemon and client on a simulated machine.
 import io
 import tasks
+import time
 import server/scenarios { CommandResult, HostProcess, becomes_true, run_command, start_command }
 
 const recordings: [(Str, [u8])] = [("story.wav", "he kōrero\n"), ("song.wav", "he waiata\n")]
@@ -44,6 +45,16 @@ pub fn ok(arguments: Str) -> Text {
   result = run_command(arguments)
   expect result == CommandResult { stdout: result.stdout }
   result.stdout
+}
+
+// The lines that a command prints, with | between columns, T for a time and U for a user.
+pub fn rows(arguments: Str) -> List<Text> {
+  ok(arguments).lines().map(line => line.split('\t').map(column => masked(column)).join(" | "))
+}
+
+fn masked(column: Str) -> Text {
+  if column.strip_prefix("user ") is some(id) and id.to_int() is not none { return "U" }
+  if time.parse(column) is not none { "T" } else { column }
 }
 
 pub fn refused(reason: Str) -> CommandResult {

@@ -1,0 +1,99 @@
+// What a family is told about their recordings, and how their recalls are closed.
+import server/scenarios { run_command, write_file }
+import ./main
+import ./scene { ok, refused, rows, with_daemon }
+
+fn add(name: Str, speakers: [Str]) {
+  write_file("upload", name)
+  _ = ok("add {name} upload {speakers.map(speaker => "--speaker {speaker}").join(" ")}")
+}
+
+fn make(name: Str, inputs: [Str]) {
+  options = inputs.map(input => "--input {input}").join(" ")
+  _ = ok("run {name} --use teaching {options} -- cat {inputs.join(" ")}")
+  _ = ok("wait {name}")
+}
+
+// Mere speaks in a and b, and Tama in b and c.
+fn hand_out_four_copies() {
+  add("a", ["Mere"])
+  add("b", ["Mere", "Tama"])
+  add("c", ["Tama"])
+  _ = ok("permit Mere --recording b --recording a --use teaching --use radio")
+  _ = ok("permit Tama --recording b --recording c --use teaching")
+  make("clip", ["b"])
+  make("lesson", ["clip", "c"])
+  make("solo", ["c"])
+  _ = ok("get lesson --use teaching --to 'Te Kura' --out 1")
+  _ = ok("get a --use radio --to Irirangi --out 2")
+  _ = ok("get solo --use teaching --to 'Te Kura' --out 3")
+  _ = ok("get a --use teaching --to 'Aro School' --out 4")
+}
+
+test "an account has a speaker's recordings, wishes, jobs and copies, and nobody else's"
+    with scenarios {
+  with_daemon(main.main, () => {
+    hand_out_four_copies()
+    expect run_command("account Nobody") == refused("no recording has a speaker named nobody")
+    expect rows("account MERE") == [
+      "permits | mere | a | radio, teaching",
+      "permits | mere | b | radio, teaching",
+      "gave | wish 1 | a | radio, teaching | T | U | (no note)",
+      "gave | wish 1 | b | radio, teaching | T | U | (no note)",
+      "ready | job 0 | clip",
+      "ready | job 1 | lesson",
+      "permitted | copy 1 | lesson | teaching | Te Kura | T | U",
+      "permitted | copy 2 | a | radio | Irirangi | T | U",
+      "permitted | copy 4 | a | teaching | Aro School | T | U",
+    ]
+  })
+}
+
+test "an account has every job whatever its state, even one that gave its name up" with scenarios {
+  with_daemon(main.main, () => {
+    add("a", ["Mere"])
+    _ = ok("permit Mere --recording a --use teaching --use radio")
+    _ = ok("run clip --use teaching --input a -- slow")
+    _ = ok("cancel clip")
+    _ = ok("run clip --use teaching --input a -- broken a")
+    expect run_command("wait clip").exit_code == 1
+    _ = ok("errors clip --use teaching --to Ana")
+    _ = ok("run jingle --use radio --input a -- slow")
+    _ = ok("run clip --use teaching --input a -- slow")
+    _ = ok("withdraw Mere --use radio")
+    expect rows("account Mere")[3..] == [
+      "failed | job 0 | clip",
+      "failed | job 1 | clip",
+      "stopped | job 2 | jingle",
+      "pending | job 3 | clip",
+      "permitted | copy 1 | clip | teaching | Ana | T | U",
+    ]
+  })
+}
+
+test "a withdrawal of everything covers just the recordings that there were" with scenarios {
+  with_daemon(main.main, () => {
+    add("d", ["Hēmi"])
+    add("e", ["Hemi"])
+    _ = ok("permit Hemi --recording e --use teaching")
+    _ = ok("withdraw Hēmi")
+    add("f", ["Hēmi"])
+    _ = ok("permit Hēmi --recording f --use radio")
+    expect rows("account Hēmi") == [
+      "permits | hēmi | d | (no uses)",
+      "permits | hēmi | f | radio",
+      "withdrew | wish 2 | d | (all uses) | T | U | (no note)",
+      "gave | wish 3 | f | radio | T | U | (no note)",
+      "check | hemi | e | teaching",
+    ]
+  })
+}
+
+test "an account's recordings are in byte order" with scenarios {
+  with_daemon(main.main, () => {
+    for name in ["ā", "b", "a2", "a10", "Z"] { add(name, ["Mere"]) }
+    _ = ok("withdraw Mere")
+    expect ok("account Mere").lines().filter_map(line => line.split('\t').get(2)).join(" ")
+      == "Z a10 a2 b ā Z a10 a2 b ā"
+  })
+}
