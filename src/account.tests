@@ -19,7 +19,7 @@ fn hand_out_four_copies() {
   add("a", ["Mere"])
   add("b", ["Mere", "Tama"])
   add("c", ["Tama"])
-  _ = ok("permit Mere --recording b --recording a --use teaching --use radio")
+  _ = ok("permit Mere --recording b --recording a --use teaching --use radio --note 'form 12'")
   _ = ok("permit Tama --recording b --recording c --use teaching")
   make("clip", ["b"])
   make("lesson", ["clip", "c"])
@@ -38,14 +38,55 @@ test "an account has a speaker's recordings, wishes, jobs and copies, and nobody
     expect rows("account MERE") == [
       "permits | mere | a | radio, teaching",
       "permits | mere | b | radio, teaching",
-      "gave | wish 1 | a | radio, teaching | T | U | (no note)",
-      "gave | wish 1 | b | radio, teaching | T | U | (no note)",
+      "gave | wish 1 | a | radio, teaching | T | U | form 12",
+      "gave | wish 1 | b | radio, teaching | T | U | form 12",
       "ready | job 0 | clip",
       "ready | job 1 | lesson",
       "permitted | copy 1 | lesson | teaching | Te Kura | T | U",
       "permitted | copy 2 | a | radio | Irirangi | T | U",
       "permitted | copy 4 | a | teaching | Aro School | T | U",
     ]
+  })
+}
+
+test "an account shows a withdrawal with its note, and what that set aside" with scenarios {
+  with_daemon(main.main, () => {
+    hand_out_four_copies()
+    expect rows("withdraw Mere --use teaching --note 'her son rang'") == [
+      "permits | mere | a | radio",
+      "permits | mere | b | radio",
+      "set aside | job 0 | clip",
+      "set aside | job 1 | lesson",
+      "recall | copy 1 | lesson | teaching | Te Kura | T | U",
+      "recall | copy 4 | a | teaching | Aro School | T | U",
+    ]
+    expect rows("account Mere") == [
+      "permits | mere | a | radio",
+      "permits | mere | b | radio",
+      "gave | wish 1 | a | radio, teaching | T | U | form 12",
+      "gave | wish 1 | b | radio, teaching | T | U | form 12",
+      "withdrew | wish 3 | a | teaching | T | U | her son rang",
+      "withdrew | wish 3 | b | teaching | T | U | her son rang",
+      "set aside | job 0 | clip",
+      "set aside | job 1 | lesson",
+      "recall | copy 1 | lesson | teaching | Te Kura | T | U",
+      "permitted | copy 2 | a | radio | Irirangi | T | U",
+      "recall | copy 4 | a | teaching | Aro School | T | U",
+    ]
+  })
+}
+
+test "a note is kept as it's typed, unless it's blank or has a control character" with scenarios {
+  with_daemon(main.main, () => {
+    add("a", ["Mere"])
+    wish = each("permit Mere --recording a --use radio", "withdraw Mere")
+    for note in ["", " ", "\u{a0}", "a\tb", "a\nb", "\u{1b}[2J"] {
+      expect run_command("{wish} --note '{note}'").exit_code == 2
+    }
+
+    _ = ok("{wish} --note ' He\u{304}mi  RANG '")
+    lines = rows("account Mere")
+    expect lines.size == 2 and lines[1].ends_with(" | T | U |  He\u{304}mi  RANG ")
   })
 }
 

@@ -58,7 +58,7 @@ pub fn check(ledger: Ledger, change: Change) {
     succeeds == every name in recordings { ledger.consents.speaks_in(speaker, name) }
   }
 
-  claim if change is :withdraw(Withdrawal { speaker, recordings, uses }) {
+  claim if change is :withdraw(Withdrawal { speaker, recordings, uses, .. }) {
     succeeds
       == ((any _, speakers in ledger.consents.speakers { speakers.has(speaker) })
         and (every name in recordings { ledger.consents.speaks_in(speaker, name) })
@@ -142,14 +142,14 @@ pub fn apply(edit ledger: Ledger, change: Change, stamp: Stamp) {
 }
 
 pub spec fn gives(change: Change, grant: Grant) -> Bool {
-  change is :permit(Permission { speaker, recordings, uses })
+  change is :permit(Permission { speaker, recordings, uses, .. })
     and grant.speaker == speaker
     and recordings.has(grant.recording)
     and uses.has(grant.use)
 }
 
 pub spec fn takes_back(change: Change, grant: Grant) -> Bool {
-  change is :withdraw(Withdrawal { speaker, recordings, uses })
+  change is :withdraw(Withdrawal { speaker, recordings, uses, .. })
     and grant.speaker == speaker
     and (recordings.size == 0 or recordings.has(grant.recording))
     and (uses.size == 0 or uses.has(grant.use))
@@ -216,7 +216,7 @@ pub fn check_speaker_is_known(ledger: Ledger, speaker: Str) {
 
 // A misspelled withdrawal would take nothing back, so it mustn't be acknowledged.
 fn check_withdrawal(ledger: Ledger, withdrawal: Withdrawal) {
-  Withdrawal { speaker, recordings, uses } = withdrawal
+  Withdrawal { speaker, recordings, uses, .. } = withdrawal
   check_speaker_is_known(ledger, speaker)
   check_speaks_in(ledger, speaker, recordings)
   for use in uses {

@@ -4,10 +4,15 @@
 pub data Grant { recording: Text, speaker: Text, use: Text }
 
 // One speaker's yes to each of these uses of each of these recordings.
-pub data Permission { speaker: Text, recordings: List<Text>, uses: List<Text> }
+pub data Permission { speaker: Text, recordings: List<Text>, uses: List<Text>, note: Text? = none }
 
 // What a speaker takes back. An empty list stands for all of them.
-pub data Withdrawal { speaker: Text, recordings: List<Text> = [], uses: List<Text> = [] }
+pub data Withdrawal {
+  speaker: Text,
+  recordings: List<Text> = [],
+  uses: List<Text> = [],
+  note: Text? = none,
+}
 
 pub fn Withdrawal.covers(self, grant: Grant) -> Bool {
   grant.speaker == @speaker
@@ -28,6 +33,7 @@ pub data Wish {
   recordings: Set<Text>,
   uses: List<Text>,
   stamp: Stamp,
+  note: Text?,
 }
 
 pub fn Wish.is_for_all_uses(self) -> Bool { @kind is :withdrew and @uses.is_empty() }
@@ -108,7 +114,7 @@ pub fn Consents.permit(edit self, permission: Permission, stamp: Stamp) {
     @grants.has(grant) == (says_yes_to(permission, grant) or (old @grants).has(grant))
   }
 
-  Permission { speaker, recordings, uses } = permission
+  Permission { speaker, recordings, uses, note } = permission
   for row, recording in recordings {
     invariant every grant: Grant {
       @grants.has(grant)
@@ -133,7 +139,7 @@ pub fn Consents.permit(edit self, permission: Permission, stamp: Stamp) {
     }
   }
 
-  @wishes.push(Wish { kind: :gave, speaker, recordings: Set.of(recordings), uses, stamp })
+  @wishes.push(Wish { kind: :gave, speaker, recordings: Set.of(recordings), uses, stamp, note })
 }
 
 pub spec fn says_yes_to(permission: Permission, grant: Grant) -> Bool {
@@ -147,10 +153,10 @@ pub fn Consents.withdraw(edit self, withdrawal: Withdrawal, stamp: Stamp) {
     @grants.has(grant) == ((old @grants).has(grant) and not withdrawal.covers(grant))
   }
 
-  Withdrawal { speaker, uses, .. } = withdrawal
+  Withdrawal { speaker, uses, note, .. } = withdrawal
   recordings = @covered_by(withdrawal)
   @grants.retain(grant => not withdrawal.covers(grant))
-  @wishes.push(Wish { kind: :withdrew, speaker, recordings, uses, stamp })
+  @wishes.push(Wish { kind: :withdrew, speaker, recordings, uses, stamp, note })
 }
 
 // Whether the wish is the record of just that permission.
@@ -160,6 +166,7 @@ pub spec fn records_permission(wish: Wish, permission: Permission, stamp: Stamp)
     and (every name: Text { wish.recordings.has(name) == permission.recordings.has(name) })
     and wish.uses == permission.uses
     and wish.stamp == stamp
+    and wish.note == permission.note
 }
 
 // Whether the wish is the record of just that withdrawal, made when the consents were `before`.
@@ -176,4 +183,5 @@ pub spec fn records_withdrawal(
     })
     and wish.uses == withdrawal.uses
     and wish.stamp == stamp
+    and wish.note == withdrawal.note
 }

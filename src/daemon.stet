@@ -135,10 +135,12 @@ pub spec fn asks_for(request: Request, change: Change) -> Bool {
       and given.speaker == names.key(asked.speaker)
       and are_same(given.recordings, asked.recordings)
       and are_keys_of(given.uses, asked.uses)
+      and given.note == asked.note
     :withdraw(asked) => change is :withdraw(taken)
       and taken.speaker == names.key(asked.speaker)
       and are_same(taken.recordings, asked.recordings)
       and are_keys_of(taken.uses, asked.uses)
+      and taken.note == asked.note
     :run(asked) => change is :submit(order)
       and order.name == asked.name
       and order.use == names.key(asked.use)
@@ -206,7 +208,14 @@ fn add(vault: Vault, edit wire: Wire, request: Add, user: Int) -> Text {
 fn permit(request: Permit, user: Int) -> Text {
   speaker = names.key(request.speaker)
   recordings = request.recordings.map(name => Text(name))
-  Office.commit(:permit(Permission { speaker, recordings, uses: names.keys(request.uses) }), user)
+  permission = Permission {
+    speaker,
+    recordings,
+    uses: names.keys(request.uses),
+    note: request.note,
+  }
+
+  Office.commit(:permit(permission), user)
   Office.report(:permits(speaker, recordings))
 }
 
@@ -226,6 +235,7 @@ fn withdraw(vault: Vault, request: Withdraw, user: Int) -> Text {
     speaker: names.key(request.speaker),
     recordings: request.recordings.map(name => Text(name)),
     uses: names.keys(request.uses),
+    note: request.note,
   }
 
   Office.commit(:withdraw(withdrawal), user) catch error.Error(e) {

@@ -75,11 +75,13 @@ data Add {
 data Permit {
   recordings: Names,  // a recording that they speak in
   uses: Labels,       // a use that they permit
+  note: Label?,       // what to keep with this wish, such as which form it's from
 }
 
 data Withdraw {
   recordings: List<Name>,  // just from this recording, and not from all of theirs
   uses: List<Label>,       // just this use, and not every use
+  note: Label?,            // what to keep with this wish, such as who asked for it
 }
 
 data Run {
@@ -110,8 +112,15 @@ Serve is cli.Cli {
 }
 
 Add is cli.Cli { speakers as "--speaker NAME" }
-Permit is cli.Cli { recordings as "--recording NAME", uses as "--use USE" }
-Withdraw is cli.Cli { recordings as "--recording NAME", uses as "--use USE" }
+
+Permit is cli.Cli {
+  recordings as "--recording NAME", uses as "--use USE", note as "--note TEXT"
+}
+
+Withdraw is cli.Cli {
+  recordings as "--recording NAME", uses as "--use USE", note as "--note TEXT"
+}
+
 Run is cli.Cli { use as "--use USE", inputs as "--input NAME" }
 
 Errors is cli.Cli { use as "--use USE", to as "--to RECIPIENT" }
@@ -146,10 +155,10 @@ fn run(command: Command) -> Text {
   match command {
     :serve(options) => serve(options)
     :add(name, file, options) => client.add(socket(), name, options.speakers, file.path())
-    :permit(speaker, Permit { recordings, uses }) =>
-      client.ask(socket(), :permit(protocol.Permit { speaker, recordings, uses }))
-    :withdraw(speaker, Withdraw { recordings, uses }) =>
-      client.ask(socket(), :withdraw(protocol.Withdraw { speaker, recordings, uses }))
+    :permit(speaker, Permit { recordings, uses, note }) =>
+      client.ask(socket(), :permit(protocol.Permit { speaker, recordings, uses, note }))
+    :withdraw(speaker, Withdraw { recordings, uses, note }) =>
+      client.ask(socket(), :withdraw(protocol.Withdraw { speaker, recordings, uses, note }))
     :account(speaker) => client.ask(socket(), :account(protocol.Account { speaker }))
     :run(name, words, Run { use, inputs }) =>
       client.ask(socket(), :run(protocol.Run { name, use, inputs, command: words }))

@@ -9,7 +9,7 @@ fn is_name(text: Str) -> Bool {
   is_one_line(text) and text.size <= 255 and not text.has('/') and text != "." and text != ".."
 }
 
-// A speaker, a use or a recipient.
+// A speaker, a use, a recipient or a note.
 pub type Label = Text where is_one_line(it), "can't be blank or have a control character"
 
 fn is_one_line(text: Str) -> Bool {

@@ -24,8 +24,15 @@ pub type Labels = List<Label>
 pub type Words = List<Text> where it.size > 0, "is needed"
 
 pub data Add { name: Name, speakers: Labels, size: Size }
-pub data Permit { speaker: Label, recordings: Names, uses: Labels }
-pub data Withdraw { speaker: Label, recordings: List<Name> = [], uses: List<Label> = [] }
+pub data Permit { speaker: Label, recordings: Names, uses: Labels, note: Label? = none }
+
+pub data Withdraw {
+  speaker: Label,
+  recordings: List<Name> = [],
+  uses: List<Label> = [],
+  note: Label? = none,
+}
+
 pub data Account { speaker: Label }
 pub data Get { name: Name, use: Label, recipient: Label }
 pub data Run { name: Name, use: Label, inputs: Names, command: Words }

@@ -138,7 +138,7 @@ fn wishes(ledger: Ledger, ids: [Int]) -> Text {
   for id in ids {
     wish = ledger.consents.wishes[id]
     uses = if wish.is_for_all_uses() { "(all uses)" } else { show_uses(wish.uses) }
-    details = "{uses}\t{show_stamp(wish.stamp)}\t(no note)"
+    details = "{uses}\t{show_stamp(wish.stamp)}\t{wish.note else "(no note)"}"
     for recording in wish.recordings.keys().sorted() {
       report.add("{wish.kind.name}\twish {id + 1}\t{recording}\t{details}\n")
     }
