@@ -1,7 +1,7 @@
 // What a family is told about their recordings, and how their recalls are closed.
 import server/scenarios { run_command, write_file }
 import ./main
-import ./scene { ok, refused, rows, with_daemon }
+import ./scene { ok, refused, refused_for_wish, rows, with_daemon }
 
 fn add(name: Str, speakers: [Str]) {
   write_file("upload", name)
@@ -119,6 +119,7 @@ test "a withdrawal of everything covers just the recordings that there were" wit
     _ = ok("permit Hemi --recording e --use teaching")
     _ = ok("withdraw Hēmi")
     add("f", ["Hēmi"])
+    expect run_command("permit Hēmi --recording d --use radio") == refused_for_wish(2, "hēmi")
     _ = ok("permit Hēmi --recording f --use radio")
     expect rows("account Hēmi") == [
       "permits | hēmi | d | (no uses)",
@@ -136,5 +137,42 @@ test "an account's recordings are in byte order" with scenarios {
     _ = ok("withdraw Mere")
     expect ok("account Mere").lines().filter_map(line => line.split('\t').get(2)).join(" ")
       == "Z a10 a2 b ā Z a10 a2 b ā"
+  })
+}
+
+test "a yes that was withdrawn is given again only with --again" with scenarios {
+  with_daemon(main.main, () => {
+    hand_out_four_copies()
+    for _ in 0..2 { _ = ok("withdraw Mere --use teaching") }
+    before = ok("account Mere")
+    expect run_command("permit Mere --recording a --use teaching --use research")
+      == refused_for_wish(4, "mere")
+    expect ok("account Mere") == before
+
+    _ = ok("permit Mere --recording a --use research")
+    _ = ok("permit Mere --recording a --use teaching --again")
+    _ = ok("permit Mere --recording a --use teaching")
+    expect run_command("permit Mere --recording b --use teaching") == refused_for_wish(4, "mere")
+    expect rows("account Mere")[8..] == [
+      "gave | wish 5 | a | research | T | U | (no note)",
+      "gave | wish 6 | a | teaching | T | U | (no note)",
+      "gave | wish 7 | a | teaching | T | U | (no note)",
+      "set aside | job 0 | clip",
+      "set aside | job 1 | lesson",
+      "recall | copy 1 | lesson | teaching | Te Kura | T | U",
+      "permitted | copy 2 | a | radio | Irirangi | T | U",
+      "recall | copy 4 | a | teaching | Aro School | T | U",
+    ]
+  })
+}
+
+test "the refusal names the latest withdrawal of a yes that would be added" with scenarios {
+  with_daemon(main.main, () => {
+    for name in ["a", "b", "c"] { add(name, ["Mere", "Tama"]) }
+    for name in ["a", "b", "c"] { _ = ok("withdraw Mere --recording {name}") }
+    _ = ok("withdraw Tama")
+    _ = ok("permit Mere --recording c --use radio --again")
+    expect run_command("permit Mere --recording a --recording b --recording c --use radio")
+      == refused_for_wish(2, "mere")
   })
 }

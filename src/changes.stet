@@ -1,5 +1,7 @@
 // Everything that can happen to the ledger, and the reasons for refusing it.
-import ./consents { Grant, Permission, Stamp, Withdrawal, records_permission, records_withdrawal }
+import ./consents {
+  Grant, Permission, Stamp, Withdrawal, records_permission, records_withdrawal, undoes,
+}
 import ./ledger { Content, FileId, HandedOut, Handout, Job, JobId, Ledger, Order, Outcome }
 
 pub type Change =
@@ -27,6 +29,7 @@ pub type Refusal =
   | unknown_use(Text)
   | not_a_speaker(speaker: Text, recording: Text)
   | not_permitted(name: Text, use: Text)
+  | undoes_withdrawal(speaker: Text, wish_number: Int)
 
 pub fn Refusal.message(self) -> Text {
   match self {
@@ -44,11 +47,36 @@ pub fn Refusal.message(self) -> Text {
     :not_a_speaker(speaker, recording) =>
       "{speaker} isn't a speaker in a recording named {recording}"
     :not_permitted(name, use) => "{name} isn't permitted for {use}"
+    :undoes_withdrawal(speaker, number) =>
+      "wish {number} withdrew some of that, so add --again only if {speaker} has since agreed to it"
   }
 }
 
-// Fails with a Refusal unless the change may be applied.
+// Fails with a Refusal unless the change may be made now.
 pub fn check(ledger: Ledger, change: Change) {
+  // Beyond what has to fit, this refuses just a permission that would undo a withdrawal unawares.
+  claim succeeds == (check_fits returned _ and not undoes_unawares(ledger, change))
+  claim before check_fits(checked_in, checked) {
+    identical(checked_in, ledger) and checked == change
+  }
+
+  check_fits(ledger, change)
+  if change is :permit(permission)
+      and not permission.is_again
+      and ledger.consents.undone_by(permission) is some(id) {
+    fail Refusal.undoes_withdrawal(permission.speaker, id + 1)
+  }
+}
+
+spec fn undoes_unawares(ledger: Ledger, change: Change) -> Bool {
+  change is :permit(permission)
+    and not permission.is_again
+    and any wish in ledger.consents.wishes { undoes(ledger.consents, permission, wish) }
+}
+
+// Fails with a Refusal unless the change can be applied. That's all that a replay asks, since a
+// permission that was saved before there was an --again took effect without it.
+pub fn check_fits(ledger: Ledger, change: Change) {
   // A copy is handed out just when its use is permitted, and a withdrawn job can't finish.
   claim if change is :hand_out(handout) { succeeds == ledger.permits(handout.file, handout.use) }
   claim if succeeds and change is :end_job(id, _) { not ledger.jobs[id].is_withdrawn }
@@ -86,7 +114,7 @@ pub fn check(ledger: Ledger, change: Change) {
   }
 }
 
-// Applies a change that `check` has passed.
+// Applies a change that `check_fits` has passed.
 pub fn apply(edit ledger: Ledger, change: Change, stamp: Stamp) {
   // A permission adds just what it names, a withdrawal takes just what it names, and no other
   // change touches anyone's wishes.

@@ -113,7 +113,8 @@ test "any history permits, sets aside and recalls what the model does" (seed: u1
     inputs: List<Text> = [pick(edit rng, names), pick(edit rng, names)]
     match rng.below(10) {
       0..=3 => {
-        make(edit ledger, :permit(Permission { speaker, recordings: [recording], uses: [use] }))
+        permission = Permission { speaker, recordings: [recording], uses: [use], is_again: true }
+        make(edit ledger, :permit(permission))
         model.agreed.add((speaker, recording, use))
       }
       4 => {

@@ -4,7 +4,14 @@
 pub data Grant { recording: Text, speaker: Text, use: Text }
 
 // One speaker's yes to each of these uses of each of these recordings.
-pub data Permission { speaker: Text, recordings: List<Text>, uses: List<Text>, note: Text? = none }
+pub data Permission {
+  speaker: Text,
+  recordings: List<Text>,
+  uses: List<Text>,
+  note: Text? = none,
+  // Staff mean to give it, even if it was withdrawn.
+  is_again: Bool = false,
+}
 
 // What a speaker takes back. An empty list stands for all of them.
 pub data Withdrawal {
@@ -101,6 +108,39 @@ spec fn would_cover(consents: Consents, withdrawal: Withdrawal, recording: Text)
     or (withdrawal.recordings.size == 0 and consents.speaks_in(withdrawal.speaker, recording))
 }
 
+// The place in `wishes` of the latest withdrawal that covered a yes that the permission would add.
+pub fn Consents.undone_by(self, permission: Permission) -> Int? {
+  claim if result is some(id) {
+    0 <= id < @wishes.size and undoes(self, permission, @wishes[id])
+  }
+
+  claim every id, wish in @wishes {
+    if undoes(self, permission, wish) { result is some(latest) and latest >= id }
+  }
+
+  @wishes.find_last_where(wish => @would_undo(permission, wish))
+}
+
+fn Consents.would_undo(self, permission: Permission, wish: Wish) -> Bool {
+  claim result == undoes(self, permission, wish)
+
+  Permission { speaker, recordings, uses, .. } = permission
+  if wish.kind is :gave or wish.speaker != speaker { return false }
+  recordings.any(recording => {
+    wish.recordings.has(recording) and uses.any(use => {
+      (wish.is_for_all_uses() or wish.uses.has(use))
+        and not @grants.has(Grant { recording, speaker, use })
+    })
+  })
+}
+
+// Whether the permission would add a yes that this wish withdrew.
+pub spec fn undoes(consents: Consents, permission: Permission, wish: Wish) -> Bool {
+  wish.kind is :withdrew and any grant: Grant {
+    says_yes_to(permission, grant) and mentions(wish, grant) and not consents.grants.has(grant)
+  }
+}
+
 pub fn Consents.add_recording(edit self, recording: Str, speakers: [Text]) {
   require not @speakers.has(recording)
   claim @speakers.get(recording) == speakers and identical(@grants, old @grants)
@@ -114,7 +154,7 @@ pub fn Consents.permit(edit self, permission: Permission, stamp: Stamp) {
     @grants.has(grant) == (says_yes_to(permission, grant) or (old @grants).has(grant))
   }
 
-  Permission { speaker, recordings, uses, note } = permission
+  Permission { speaker, recordings, uses, note, .. } = permission
   for row, recording in recordings {
     invariant every grant: Grant {
       @grants.has(grant)

@@ -136,6 +136,7 @@ pub spec fn asks_for(request: Request, change: Change) -> Bool {
       and are_same(given.recordings, asked.recordings)
       and are_keys_of(given.uses, asked.uses)
       and given.note == asked.note
+      and given.is_again == asked.again
     :withdraw(asked) => change is :withdraw(taken)
       and taken.speaker == names.key(asked.speaker)
       and are_same(taken.recordings, asked.recordings)
@@ -213,6 +214,7 @@ fn permit(request: Permit, user: Int) -> Text {
     recordings,
     uses: names.keys(request.uses),
     note: request.note,
+    is_again: request.again,
   }
 
   Office.commit(:permit(permission), user)

@@ -3,7 +3,7 @@
 import random
 import server/scenarios { power_loss, read_file, run_command }
 import ./main
-import ./scene { ok, start_daemon, with_daemon }
+import ./scene { ok, refused_for_wish, start_daemon, with_daemon }
 
 const all_uses: List<Text> = ["research", "teaching"]
 const all_speakers: List<Text> = ["hēmi", "mere"]
@@ -12,10 +12,14 @@ type Origin = recorded(speakers: List<Text>) | made(use: Text, inputs: List<Text
 data ModelFile { origin: Origin, text: Text, is_set_aside: Bool = false }
 data ModelCopy { name: Text, use: Text, recipient: Text, is_recalled: Bool = false }
 
+// It has no `uses` if it withdrew them all.
+data ModelWish { is_withdrawal: Bool, speaker: Text, recordings: List<Text>, uses: List<Text> }
+
 type Model {
   files: Map<Text, ModelFile> = Map(),
   agreed: Set<(Text, Text, Text)> = Set(),
   copies: List<ModelCopy> = [],
+  wishes: List<ModelWish> = [],
 }
 
 fn Model.permits(self, name: Str, use: Str) -> Bool {
@@ -69,10 +73,39 @@ fn wishes(edit rng: random.Rng, speaker: Str, recordings: [Text], uses: [Text]) 
 }
 
 fn Model.permit(edit self, edit rng: random.Rng, speaker: Str, recordings: [Text], uses: [Text]) {
-  _ = ok("permit {wishes(edit rng, speaker, recordings, uses)}")
+  var command = "permit {wishes(edit rng, speaker, recordings, uses)}"
+  if @latest_undone(speaker, recordings, uses) is some(number) {
+    expect run_command(command) == refused_for_wish(number, speaker)
+    if rng.below(4) == 0 { return }
+    command.add(" --again")
+  } else if rng.below(4) == 0 {
+    command.add(" --again")
+  }
+
+  _ = ok(command)
+  @wishes.push(ModelWish { is_withdrawal: false, speaker, recordings, uses })
   for name in recordings {
     for use in uses { @agreed.add((speaker, name, use)) }
   }
+}
+
+fn Model.latest_undone(self, speaker: Str, recordings: [Text], uses: [Text]) -> Int? {
+  var numbers = List<Int>()
+  for name in recordings {
+    for use in uses {
+      if @agreed.has((speaker, name, use)) { continue }
+      for at, wish in @wishes {
+        if wish.is_withdrawal
+            and wish.speaker == speaker
+            and wish.recordings.has(name)
+            and (wish.uses.is_empty() or wish.uses.has(use)) {
+          numbers.push(at + 1)
+        }
+      }
+    }
+  }
+
+  numbers.max()
 }
 
 fn Model.run(edit self, edit rng: random.Rng, name: Str, use: Str, inputs: [Text]) {
@@ -102,6 +135,7 @@ fn Model.withdraw(edit self, edit rng: random.Rng, speaker: Str, recordings: [Te
   report = ok("withdraw {wishes(edit rng, speaker, recordings, uses)}")
 
   covered = @recordings_of(speaker).filter(name => recordings.is_empty() or recordings.has(name))
+  @wishes.push(ModelWish { is_withdrawal: true, speaker, recordings: covered, uses })
   for name in covered {
     for use in all_uses {
       if uses.is_empty() or uses.has(use) { @agreed.swap_remove((speaker, name, use)) }

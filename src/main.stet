@@ -76,6 +76,7 @@ data Permit {
   recordings: Names,  // a recording that they speak in
   uses: Labels,       // a use that they permit
   note: Label?,       // what to keep with this wish, such as which form it's from
+  again: Bool,        // give it even if they've withdrawn it
 }
 
 data Withdraw {
@@ -155,8 +156,8 @@ fn run(command: Command) -> Text {
   match command {
     :serve(options) => serve(options)
     :add(name, file, options) => client.add(socket(), name, options.speakers, file.path())
-    :permit(speaker, Permit { recordings, uses, note }) =>
-      client.ask(socket(), :permit(protocol.Permit { speaker, recordings, uses, note }))
+    :permit(speaker, Permit { recordings, uses, note, again }) =>
+      client.ask(socket(), :permit(protocol.Permit { speaker, recordings, uses, note, again }))
     :withdraw(speaker, Withdraw { recordings, uses, note }) =>
       client.ask(socket(), :withdraw(protocol.Withdraw { speaker, recordings, uses, note }))
     :account(speaker) => client.ask(socket(), :account(protocol.Account { speaker }))

@@ -5,7 +5,7 @@ import error
 import tasks
 import server/wal
 import ./changes { Change, Refusal }
-import ./consents { Stamp }
+import ./consents { Stamp, mentions }
 import ./ledger { Content, CopyId, FileId, Handout, JobId, Ledger }
 import ./reports
 import ./tally { Tally }
@@ -68,7 +68,7 @@ pub fn Books.open(folder: Path) -> Books {
   var ledger = Ledger.new(), entry_count = 0
   journal = wal.open_blocking(folder, "ledger", record => {
     entry = bytes.try_decode<Entry>(record) else return false
-    changes.check(ledger, entry.change) catch _ { return false }
+    changes.check_fits(ledger, entry.change) catch _ { return false }
     changes.apply(edit ledger, entry.change, entry.stamp())
     entry_count += 1
     true
@@ -98,6 +98,15 @@ pub fn Books.commit(edit self, change: Change, user: Int?) fails Refusal | error
   claim every grant in @ledger.consents.grants {
     ((old @ledger).consents.grants.has(grant) or (succeeds and changes.gives(change, grant)))
       and (not changes.takes_back(change, grant) or changes.check failed _)
+  }
+
+  // No yes that a withdrawal covered is given again, unless staff say that they mean to.
+  claim every grant in @ledger.consents.grants {
+    (old @ledger).consents.grants.has(grant)
+      or (change is :permit(permission) and permission.is_again)
+      or every wish in (old @ledger).consents.wishes {
+        wish.kind is :gave or not mentions(wish, grant)
+      }
   }
 
   // A withdrawal that isn't refused takes effect, whatever the disk does.

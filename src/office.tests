@@ -6,7 +6,7 @@ import server/scenarios {
 }
 import ./consents { Withdrawal }
 import ./main
-import ./scene { ok, share_recordings, start_daemon, with_daemon }
+import ./scene { ok, refused_for_wish, share_recordings, start_daemon, with_daemon }
 
 // Skipping the entry would be unsafe, since it might be a withdrawal.
 test "the daemon won't start from a journal with an entry that it can't replay" with scenarios {
@@ -50,6 +50,7 @@ test "an older journal's wishes are numbered, and have the times and users that 
     }
 
     _ = start_daemon()
+    expect run_command("permit Mere --recording a --use radio") == refused_for_wish(2, "mere")
     expect ok("account Mere") == """
       permits\tmere\ta\tteaching
       gave\twish 1\ta\tradio, teaching\t2027-01-08T00:00:34.553294Z\tuser 0\t(no note)
@@ -203,7 +204,7 @@ fn take_step(step: Step, name: Str) {
     :withdraw => _ = ok("withdraw Mere")
     :hand_out => _ = ok("get song --use radio --to Kura --out {name}")
     :unsaved_withdrawal => fail_to_save("withdraw Mere")
-    :unsaved_yes => fail_to_save("permit Mere --recording story --use radio")
+    :unsaved_yes => fail_to_save("permit Mere --recording story --use radio --again")
     :restart(how) => {
       stop(how)
       _ = start_daemon()

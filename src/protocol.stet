@@ -24,7 +24,14 @@ pub type Labels = List<Label>
 pub type Words = List<Text> where it.size > 0, "is needed"
 
 pub data Add { name: Name, speakers: Labels, size: Size }
-pub data Permit { speaker: Label, recordings: Names, uses: Labels, note: Label? = none }
+
+pub data Permit {
+  speaker: Label,
+  recordings: Names,
+  uses: Labels,
+  note: Label? = none,
+  again: Bool = false,
+}
 
 pub data Withdraw {
   speaker: Label,

@@ -61,6 +61,12 @@ pub fn refused(reason: Str) -> CommandResult {
   CommandResult { exit_code: 1, stderr: "consent: {reason}\n" }
 }
 
+pub fn refused_for_wish(number: Int, speaker: Str) -> CommandResult {
+  refused(
+    "wish {number} withdrew some of that, so add --again only if {speaker} has since agreed to it"
+  )
+}
+
 // Mere's story permits research and teaching, and Hēmi's song permits radio and teaching.
 pub fn share_recordings() {
   _ = ok("add story story.wav --speaker Mere")

@@ -50,7 +50,7 @@ test "however waits come and go, just those with room wait, and other commands a
           expect waiting.all(client => client.wait_for_exit(1s) == 1)
           expect exit_code("wait long") == 1
           waiting.clear()
-          _ = ok("permit Mere --recording story --use teaching")
+          _ = ok("permit Mere --recording story --use teaching --again")
           _ = ok("run long --use teaching --input story -- slow")
         }
       }

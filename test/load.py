@@ -88,7 +88,7 @@ def fetch_when_ready(name):
 def withdrawals_race_with_jobs():
     with concurrent.futures.ThreadPoolExecutor(8) as pool:
         for attempt in range(40):
-            ask(request="permit", speaker="mere", recordings=["story"], uses=["teaching"])
+            ask(request="permit", speaker="mere", recordings=["story"], uses=["teaching"], again=True)
             names = [f"clip-{attempt}-{n}" for n in range(8)]
             for name in names:
                 ask(request="run", name=name, use="teaching", inputs=["story"], command=["cat", "story"])

@@ -27,7 +27,7 @@ def eventually(what, test):
 
 
 def run(name, *command):
-    consent("permit", "Mere", "--recording", "story", "--use", "teaching")
+    consent("permit", "Mere", "--recording", "story", "--use", "teaching", "--again")
     consent("run", name, "--use", "teaching", "--input", "story", "--", *command)
 
 
