@@ -1,7 +1,7 @@
 // What a family is told about their recordings, and how their recalls are closed.
-import server/scenarios { run_command, write_file }
+import server/scenarios { main_host, power_loss, run_command, set_disk_fault, wait, write_file }
 import ./main
-import ./scene { ok, refused, refused_for_wish, rows, with_daemon }
+import ./scene { ok, refused, refused_for_wish, rows, start_daemon, with_daemon }
 
 fn add(name: Str, speakers: [Str]) {
   write_file("upload", name)
@@ -174,5 +174,99 @@ test "the refusal names the latest withdrawal of a yes that would be added" with
     _ = ok("permit Mere --recording c --use radio --again")
     expect run_command("permit Mere --recording a --recording b --recording c --use radio")
       == refused_for_wish(2, "mere")
+  })
+}
+
+test "a settlement is refused whole unless it has a note, and every copy was recalled"
+    with scenarios {
+  with_daemon(main.main, () => {
+    hand_out_four_copies()
+    _ = ok("withdraw Mere --use teaching")
+    before = ok("copies")
+    expect run_command("settle 1 2 --note x") == refused("copy 2 was never recalled")
+    for number in [9, 5, 0, -1, Int.min_value(), Int.max_value()] {
+      expect run_command("settle 1 {number} --note x") == refused("there's no copy {number}")
+    }
+
+    for mistyped in ["1", "1 --note ' '", "1 --note 'a\tb'", "--note x", "1 four --note x"] {
+      expect run_command("settle {mistyped}").exit_code == 2
+    }
+
+    expect ok("copies") == before
+  })
+}
+
+test "a settled copy keeps its first settlement, stays in every list and permits nothing"
+    with scenarios {
+  with_daemon(main.main, () => {
+    hand_out_four_copies()
+    _ = ok("withdraw Mere --use teaching")
+    settled = "settled | copy 1 | lesson | teaching | Te Kura | T | U | T | U | deleted"
+    expect rows("settle 1 --note deleted") == [settled]
+    first = ok("copies").lines()[0] + "\n"
+    wait(1m)
+    expect ok("settle 1 1 --note other") == first
+
+    expect rows("withdraw Mere --use teaching")[4..]
+      == [settled, "recall | copy 4 | a | teaching | Aro School | T | U"]
+    expect run_command("get lesson --use teaching --to Kura --out 5").exit_code == 1
+    expect rows("account Tama") == [
+      "permits | tama | b | teaching",
+      "permits | tama | c | teaching",
+      "gave | wish 2 | b | teaching | T | U | (no note)",
+      "gave | wish 2 | c | teaching | T | U | (no note)",
+      "set aside | job 0 | clip",
+      "set aside | job 1 | lesson",
+      "ready | job 2 | solo",
+      settled,
+      "permitted | copy 3 | solo | teaching | Te Kura | T | U",
+    ]
+    expect rows("settle 4 1 4 --note returned")
+      == [settled, "settled | copy 4 | a | teaching | Aro School | T | U | T | U | returned"]
+  })
+}
+
+test "accounts, settlements and refusals are the same after a restart" with scenarios {
+  with_daemon(main.main, () => {
+    hand_out_four_copies()
+    _ = ok("withdraw Mere --use teaching --note 'her son rang'")
+    _ = ok("settle 1 --note deleted")
+    _ = ok("withdraw Mere --use teaching")
+    _ = ok("permit Mere --recording a --use teaching --again")
+    commands = ["account Mere", "account Tama", "copies"]
+    before = commands.map(command => ok(command))
+
+    if each(true, false) { main_host().kill() } else { power_loss() }
+    wait(1m)
+    _ = start_daemon()
+    expect commands.map(command => ok(command)) == before
+    expect run_command("permit Mere --recording b --use teaching") == refused_for_wish(4, "mere")
+  })
+}
+
+test "while the disk can't save, a settlement changes nothing, and a withdrawal is a wish once"
+    with scenarios {
+  with_daemon(main.main, () => {
+    add("a", ["Mere"])
+    _ = ok("permit Mere --recording a --use teaching --use radio")
+    _ = ok("get a --use radio --to Irirangi --out 1")
+    _ = ok("withdraw Mere --use radio")
+    open: List<Text> = ["recall | copy 1 | a | radio | Irirangi | T | U"]
+
+    set_disk_fault(each(:full, :error))
+    expect run_command("settle 1 --note gone").exit_code == 3
+    expect rows("copies") == open
+    expect run_command("withdraw Mere --note rang").exit_code == 3
+    expect rows("account Mere")[3..]
+      == ["withdrew | wish 3 | a | (all uses) | T | U | rang", open[0]]
+    expect run_command("permit Mere --recording a --use teaching") == refused_for_wish(3, "mere")
+    before = ok("account Mere")
+    wait(1m)
+
+    set_disk_fault(:ok)
+    wait(1m)
+    power_loss()
+    _ = start_daemon()
+    expect ok("account Mere") == before and rows("copies") == open
   })
 }

@@ -2,7 +2,9 @@
 import ./consents {
   Grant, Permission, Stamp, Withdrawal, records_permission, records_withdrawal, undoes,
 }
-import ./ledger { Content, FileId, HandedOut, Handout, Job, JobId, Ledger, Order, Outcome }
+import ./ledger {
+  Content, FileId, HandedOut, Handout, Job, JobId, Ledger, Order, Outcome, Settlement,
+}
 
 pub type Change =
   | add_recording(name: Text, speakers: List<Text>, content: Content)
@@ -11,6 +13,7 @@ pub type Change =
   | submit(Order)
   | end_job(JobId, Outcome)
   | hand_out(Handout)
+  | settle(copy_numbers: List<Int>, note: Text)
 
 // Whether the change only takes something away, so that it's safer to apply than to refuse.
 pub fn Change.only_restricts(self) -> Bool { self is :withdraw(_) | :end_job(_, :failed(_, _)) }
@@ -30,6 +33,8 @@ pub type Refusal =
   | not_a_speaker(speaker: Text, recording: Text)
   | not_permitted(name: Text, use: Text)
   | undoes_withdrawal(speaker: Text, wish_number: Int)
+  | no_such_copy(number: Int)
+  | not_recalled(number: Int)
 
 pub fn Refusal.message(self) -> Text {
   match self {
@@ -49,6 +54,8 @@ pub fn Refusal.message(self) -> Text {
     :not_permitted(name, use) => "{name} isn't permitted for {use}"
     :undoes_withdrawal(speaker, number) =>
       "wish {number} withdrew some of that, so add --again only if {speaker} has since agreed to it"
+    :no_such_copy(number) => "there's no copy {number}"
+    :not_recalled(number) => "copy {number} was never recalled"
   }
 }
 
@@ -100,6 +107,12 @@ pub fn check_fits(ledger: Ledger, change: Change) {
     }
   }
 
+  claim if change is :settle(numbers, _) {
+    succeeds == every number in numbers {
+      1 <= number <= ledger.copies.size and ledger.copies[number - 1].is_recalled
+    }
+  }
+
   match change {
     :add_recording(name, _, _) => check_name_is_free(ledger, name)
     :permit(permission) => check_speaks_in(ledger, permission.speaker, permission.recordings)
@@ -111,6 +124,7 @@ pub fn check_fits(ledger: Ledger, change: Change) {
     }
     :end_job(id, _) => if not ledger.is_pending(id) { fail Refusal.not_pending }
     :hand_out(handout) => check_permits(ledger, handout.file, handout.use)
+    :settle(numbers, _) => for number in numbers { check_recalled(ledger, number) }
   }
 }
 
@@ -154,6 +168,24 @@ pub fn apply(edit ledger: Ledger, change: Change, stamp: Stamp) {
     ledger.copies == (old ledger).copies + [HandedOut { handout }]
   }
 
+  // A recalled copy stays open until that very copy is settled, and keeps its first settlement.
+  claim every id, each in (old ledger).copies {
+    if each.settlement is none and change is :settle(numbers, note) and numbers.has(id + 1) {
+      ledger.copies[id].settlement == Settlement { stamp, note }
+    } else {
+      ledger.copies[id].settlement == each.settlement
+    }
+  }
+
+  // Settling permits nothing, and every copy stays listed as it was.
+  claim if change is :settle(_, _) {
+    identical(ledger.consents, (old ledger).consents)
+      and identical(ledger.jobs, (old ledger).jobs)
+      and every id, each in (old ledger).copies {
+        ledger.copies[id].is_recalled == each.is_recalled
+      }
+  }
+
   match change {
     :add_recording(name, speakers, content) => ledger.add_recording(name, speakers, content)
     :permit(permission) => ledger.permit(permission, stamp)
@@ -166,6 +198,9 @@ pub fn apply(edit ledger: Ledger, change: Change, stamp: Stamp) {
     }
     :end_job(id, outcome) => ledger.end_job(id, outcome)
     :hand_out(handout) => ledger.hand_out(handout)
+    :settle(numbers, note) => for number in numbers {
+      ledger.settle(number - 1, Settlement { stamp, note })
+    }
   }
 }
 
@@ -226,6 +261,11 @@ fn check_permits(ledger: Ledger, file: FileId, use: Str) {
   if ledger.permits(file, use) { return }
   if ledger.is_withdrawn(file) { fail Refusal.withdrawn(ledger.name_of(file)) }
   fail Refusal.not_permitted(ledger.name_of(file), use)
+}
+
+fn check_recalled(ledger: Ledger, number: Int) {
+  if number < 1 or number > ledger.copies.size { fail Refusal.no_such_copy(number) }
+  if not ledger.copies[number - 1].is_recalled { fail Refusal.not_recalled(number) }
 }
 
 fn check_speaks_in(ledger: Ledger, speaker: Str, recordings: [Text]) {

@@ -12,7 +12,7 @@ import ./consents { Permission, Withdrawal }
 import ./ledger { Content, Order }
 import ./names { Label, Name }
 import ./office { Books, Office }
-import ./protocol { Add, Get, Permit, Reply, Request, Run, Wire, Withdraw }
+import ./protocol { Add, Get, Permit, Reply, Request, Run, Settle, Wire, Withdraw }
 import ./release
 import ./runner
 import ./sandbox { Confinement }
@@ -147,6 +147,8 @@ pub spec fn asks_for(request: Request, change: Change) -> Bool {
       and order.use == names.key(asked.use)
       and are_same(order.inputs, asked.inputs)
       and order.command == asked.command
+    :settle(asked) =>
+      change is :settle(numbers, note) and numbers == asked.copies and note == asked.note
     :cancel(_) => change is :end_job(_, :failed(_, none))
     else => false
   }
@@ -164,7 +166,7 @@ fn handle(vault: Vault, edit wire: Wire, user: Int) {
     if reply is :done(_) {
       last Wire.receive<Request> returned request and match request {
         :withdraw(_) => withdraw returned _
-        :add(_) | :permit(_) | :run(_) | :cancel(_) => Office.commit returned _
+        :add(_) | :permit(_) | :run(_) | :cancel(_) | :settle(_) => Office.commit returned _
         else => true
       }
     }
@@ -182,6 +184,7 @@ fn handle(vault: Vault, edit wire: Wire, user: Int) {
     :errors(get) =>
       return release.hand_out(vault, edit wire, Office.find_errors(get.name), get, user)
     :copies => Office.report(:copies)
+    :settle(request) => settle(request, user)
     :list => Office.report(:everything)
     :show(file) => Office.report(:file(file.name))
   }
@@ -252,6 +255,11 @@ fn withdraw(vault: Vault, request: Withdraw, user: Int) -> Text {
   }
 
   Office.report(:withdrawal(withdrawal))
+}
+
+fn settle(request: Settle, user: Int) -> Text {
+  Office.commit(:settle(request.copies, request.note), user)
+  Office.report(:numbered_copies(request.copies))
 }
 
 fn submit(request: Run, user: Int) -> Text {

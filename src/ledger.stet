@@ -30,8 +30,14 @@ pub fn Job.has_succeeded(self) -> Bool { @outcome is some(:made(_)) }
 // A copy that has left the daemon, in whole or in part. `user` is the Unix user who fetched it.
 pub data Handout { file: FileId, use: Text, recipient: Text, user: Int, at: Moment }
 
-// A recalled copy is one that staff have to ask for back.
-pub data HandedOut { handout: Handout, is_recalled: Bool = false }
+// Staff's word that a recalled copy was returned or destroyed.
+pub data Settlement { stamp: Stamp, note: Text }
+
+// A recalled copy is one that staff have to ask for back. It's still a recalled one once it's
+// settled.
+pub data HandedOut { handout: Handout, is_recalled: Bool = false, settlement: Settlement? = none }
+
+// A copy's place in the ledger's list. Staff know it by its number, which is one more.
 pub type CopyId = Size
 
 pub type Ledger {
@@ -66,6 +72,13 @@ pub type Ledger {
   // A copy whose use isn't permitted is listed for recall.
   claim every each in @copies {
     each.is_recalled or file_permits(@consents, @jobs, each.handout.file, each.handout.use)
+  }
+  // Only a recalled copy is settled, and only `settle` touches a settlement.
+  claim every each in @copies { each.is_recalled or each.settlement is none }
+  claim every method except [settle] {
+    every id, each in old @copies {
+      id < @copies.size and @copies[id].settlement == each.settlement
+    }
   }
   // Only `permit` adds a yes, and only `withdraw` takes one away.
   claim every method except [permit] {
@@ -246,6 +259,18 @@ pub fn Ledger.hand_out(edit self, handout: Handout) {
   claim @copies == old @copies + [HandedOut { handout }]
 
   @copies.push(HandedOut { handout })
+}
+
+pub fn Ledger.settle(edit self, id: CopyId, settlement: Settlement) {
+  require @copies[id].is_recalled
+  claim @copies.size == old @copies.size
+  claim every at, each in old @copies {
+    @copies[at].is_recalled == each.is_recalled
+      and @copies[at].settlement
+        == if at == id and each.settlement is none { settlement } else { each.settlement }
+  }
+
+  if @copies[id].settlement is none { @copies[id].settlement = settlement }
 }
 
 // Takes back permission, withdraws the jobs that depended on it, and recalls their copies.

@@ -13,13 +13,14 @@ import ./daemon
 import ./ledger
 import ./names { Label, Name }
 import ./office
-import ./protocol { Labels, Named, Names, Words }
+import ./protocol { Labels, Named, Names, Numbers, Words }
 import ./runner
 import ./sandbox
 
-// Nothing in the program gives or takes permission, except a request that asks for just that.
+// Nothing in the program gives or takes permission, or settles a copy, except a request that asks
+// for just that.
 claim before office.Books.commit(_, change, _) {
-  if change is :permit(_) | :withdraw(_) {
+  if change is :permit(_) | :withdraw(_) | :settle(_, _) {
     any protocol.Wire.receive<protocol.Request> returned request {
       daemon.asks_for(request, change)
     }
@@ -38,6 +39,7 @@ claim never uses ledger.Ledger.withdraw except [changes.apply]
 claim never uses ledger.Ledger.submit except [changes.apply]
 claim never uses ledger.Ledger.end_job except [changes.apply]
 claim never uses ledger.Ledger.hand_out except [changes.apply]
+claim never uses ledger.Ledger.settle except [changes.apply]
 
 // Processes recordings for the uses that their speakers permit.
 type Command =
@@ -53,6 +55,7 @@ type Command =
   | errors(name: Name, Errors)        // print a failed job's errors, which counts as a copy
   | get(name: Name, Get)              // hand out a copy
   | copies                            // list the copies that were handed out
+  | settle(copies: Numbers, Settle)   // record that recalled copies were returned or destroyed
   | show(name: Name)                  // describe a recording or an output
   | list                              // list the recordings and outputs
   | confine(command: Words, Confine)  // for the daemon's own use: run a command in the sandbox
@@ -101,6 +104,10 @@ data Get {
   out: cli.File,  // where to save it, which mustn't exist yet
 }
 
+data Settle {
+  note: Label,  // what became of them
+}
+
 data Confine { tools: List<Text> }
 
 Command is cli.Cli
@@ -129,6 +136,8 @@ Errors is cli.Cli { use as "--use USE", to as "--to RECIPIENT" }
 Get is cli.Cli {
   use as "--use USE", to as "--to RECIPIENT", out as "--out FILE"
 }
+
+Settle is cli.Cli { note as "--note TEXT" }
 
 fn socket() -> Path {
   settings.path("CONSENT_SOCKET") else fail error.other("set CONSENT_SOCKET to the socket's path")
@@ -172,6 +181,8 @@ fn run(command: Command) -> Text {
     :get(name, Get { use, to, out }) =>
       client.get(socket(), protocol.Get { name, use, recipient: to }, out.path())
     :copies => client.ask(socket(), :copies)
+    :settle(copies, Settle { note }) =>
+      client.ask(socket(), :settle(protocol.Settle { copies, note }))
     :show(name) => client.ask(socket(), :show(Named { name }))
     :list => client.ask(socket(), :list)
     :confine(words, Confine { tools }) =>

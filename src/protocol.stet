@@ -22,6 +22,7 @@ pub type Labels = List<Label>
     it.all(label => names.is_visible(label)), "has an invisible character, so type it again"
 
 pub type Words = List<Text> where it.size > 0, "is needed"
+pub type Numbers = List<Int> where it.size > 0, "is needed"
 
 pub data Add { name: Name, speakers: Labels, size: Size }
 
@@ -42,6 +43,7 @@ pub data Withdraw {
 
 pub data Account { speaker: Label }
 pub data Get { name: Name, use: Label, recipient: Label }
+pub data Settle { copies: Numbers, note: Label }
 pub data Run { name: Name, use: Label, inputs: Names, command: Words }
 pub data Named { name: Name }
 
@@ -56,6 +58,7 @@ pub type Request =
   | get(Get)
   | errors(Get)
   | copies
+  | settle(Settle)
   | list
   | show(Named)
 

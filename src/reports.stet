@@ -8,6 +8,7 @@ import ./names { likeness }
 pub type Topic =
   | everything
   | copies
+  | numbered_copies(List<Int>)
   | file(Text)
   | permits(speaker: Text, recordings: List<Text>)
   | withdrawal(Withdrawal)
@@ -17,6 +18,7 @@ pub fn write(ledger: Ledger, topic: Topic) -> Text {
   match topic {
     :everything => list(ledger)
     :copies => copies(ledger, ids_below(ledger.copies.size))
+    :numbered_copies(numbers) => copies(ledger, Set.of(numbers).map(number => number - 1).sorted())
     :file(name) => show(ledger, changes.find(ledger, name))
     :permits(speaker, recordings) => permits(ledger, speaker, recordings)
     :withdrawal(withdrawal) => after_withdrawal(ledger, withdrawal)
@@ -262,10 +264,11 @@ fn copies(ledger: Ledger, ids: [Int]) -> Text {
   for id in ids {
     each = ledger.copies[id]
     Handout { file, use, recipient, user, at } = each.handout
-    state = if each.is_recalled { "recall" } else { "permitted" }
-    report.add(
-      "{state}\tcopy {id + 1}\t{ledger.name_of(file)}\t{use}\t{recipient}\t{at}\tuser {user}\n"
-    )
+    details = "copy {id + 1}\t{ledger.name_of(file)}\t{use}\t{recipient}\t{at}\tuser {user}"
+    report.add(match each.settlement {
+      some(settled) => "settled\t{details}\t{show_stamp(settled.stamp)}\t{settled.note}\n"
+      none => if each.is_recalled { "recall\t{details}\n" } else { "permitted\t{details}\n" }
+    })
   }
 
   report
