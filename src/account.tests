@@ -226,6 +226,36 @@ test "a settled copy keeps its first settlement, stays in every list and permits
   })
 }
 
+test "a recalled copy is open until it's settled, even if permission is given again"
+    with scenarios {
+  with_daemon(main.main, () => {
+    hand_out_four_copies()
+    expect ok("copies --open") == ""
+
+    _ = ok("withdraw Mere --use teaching")
+    aro = "recall | copy 4 | a | teaching | Aro School | T | U"
+    expect rows("copies --open") == [aro, "recall | copy 1 | lesson | teaching | Te Kura | T | U"]
+
+    _ = ok("settle 1 --note deleted")
+    _ = ok("permit Mere --recording a --use teaching --again")
+    expect rows("copies --open") == [aro]
+  })
+}
+
+test "open copies are listed by recipient in byte order, and then by number" with scenarios {
+  with_daemon(main.main, () => {
+    add("a", ["Mere"])
+    _ = ok("permit Mere --recording a --use radio")
+    for at in 0..12 {
+      _ = ok("get a --use radio --to '{["Ōtaki", "aro", "Te Kura", "Te"][at % 4]}' --out {at}")
+    }
+
+    _ = ok("withdraw Mere")
+    expect ok("copies --open").lines().filter_map(line => line.words().get(2)).join(" ")
+      == "4 8 12 3 7 11 2 6 10 1 5 9"
+  })
+}
+
 test "accounts, settlements and refusals are the same after a restart" with scenarios {
   with_daemon(main.main, () => {
     hand_out_four_copies()
@@ -233,7 +263,7 @@ test "accounts, settlements and refusals are the same after a restart" with scen
     _ = ok("settle 1 --note deleted")
     _ = ok("withdraw Mere --use teaching")
     _ = ok("permit Mere --recording a --use teaching --again")
-    commands = ["account Mere", "account Tama", "copies"]
+    commands = ["account Mere", "account Tama", "copies", "copies --open"]
     before = commands.map(command => ok(command))
 
     if each(true, false) { main_host().kill() } else { power_loss() }
@@ -255,7 +285,7 @@ test "while the disk can't save, a settlement changes nothing, and a withdrawal 
 
     set_disk_fault(each(:full, :error))
     expect run_command("settle 1 --note gone").exit_code == 3
-    expect rows("copies") == open
+    expect rows("copies --open") == open
     expect run_command("withdraw Mere --note rang").exit_code == 3
     expect rows("account Mere")[3..]
       == ["withdrew | wish 3 | a | (all uses) | T | U | rang", open[0]]
@@ -267,6 +297,6 @@ test "while the disk can't save, a settlement changes nothing, and a withdrawal 
     wait(1m)
     power_loss()
     _ = start_daemon()
-    expect ok("account Mere") == before and rows("copies") == open
+    expect ok("account Mere") == before and rows("copies --open") == open
   })
 }

@@ -184,6 +184,7 @@ fn handle(vault: Vault, edit wire: Wire, user: Int) {
     :errors(get) =>
       return release.hand_out(vault, edit wire, Office.find_errors(get.name), get, user)
     :copies => Office.report(:copies)
+    :open_copies => Office.report(:open_copies)
     :settle(request) => settle(request, user)
     :list => Office.report(:everything)
     :show(file) => Office.report(:file(file.name))

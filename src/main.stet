@@ -54,7 +54,7 @@ type Command =
   | cancel(name: Name)                // stop a job
   | errors(name: Name, Errors)        // print a failed job's errors, which counts as a copy
   | get(name: Name, Get)              // hand out a copy
-  | copies                            // list the copies that were handed out
+  | copies(Copies)                    // list the copies that were handed out
   | settle(copies: Numbers, Settle)   // record that recalled copies were returned or destroyed
   | show(name: Name)                  // describe a recording or an output
   | list                              // list the recordings and outputs
@@ -104,6 +104,10 @@ data Get {
   out: cli.File,  // where to save it, which mustn't exist yet
 }
 
+data Copies {
+  open: Bool,  // just the recalls that aren't settled, by recipient
+}
+
 data Settle {
   note: Label,  // what became of them
 }
@@ -137,6 +141,7 @@ Get is cli.Cli {
   use as "--use USE", to as "--to RECIPIENT", out as "--out FILE"
 }
 
+Copies is cli.Cli
 Settle is cli.Cli { note as "--note TEXT" }
 
 fn socket() -> Path {
@@ -180,7 +185,7 @@ fn run(command: Command) -> Text {
     }
     :get(name, Get { use, to, out }) =>
       client.get(socket(), protocol.Get { name, use, recipient: to }, out.path())
-    :copies => client.ask(socket(), :copies)
+    :copies(Copies { open }) => client.ask(socket(), if open { :open_copies } else { :copies })
     :settle(copies, Settle { note }) =>
       client.ask(socket(), :settle(protocol.Settle { copies, note }))
     :show(name) => client.ask(socket(), :show(Named { name }))

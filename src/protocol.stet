@@ -58,6 +58,7 @@ pub type Request =
   | get(Get)
   | errors(Get)
   | copies
+  | open_copies
   | settle(Settle)
   | list
   | show(Named)

@@ -8,6 +8,7 @@ import ./names { likeness }
 pub type Topic =
   | everything
   | copies
+  | open_copies
   | numbered_copies(List<Int>)
   | file(Text)
   | permits(speaker: Text, recordings: List<Text>)
@@ -18,6 +19,7 @@ pub fn write(ledger: Ledger, topic: Topic) -> Text {
   match topic {
     :everything => list(ledger)
     :copies => copies(ledger, ids_below(ledger.copies.size))
+    :open_copies => copies(ledger, by_recipient(ledger, open_copies(ledger)))
     :numbered_copies(numbers) => copies(ledger, Set.of(numbers).map(number => number - 1).sorted())
     :file(name) => show(ledger, changes.find(ledger, name))
     :permits(speaker, recordings) => permits(ledger, speaker, recordings)
@@ -257,6 +259,21 @@ fn comes_from(ledger: Ledger, file: FileId, recordings: Set<Text>) -> Bool {
     :recording(name) => recordings.has(name)
     :output(id) => ledger.jobs[id].recordings.any(name => recordings.has(name))
   }
+}
+
+fn open_copies(ledger: Ledger) -> List<Int> {
+  claim every id, each in ledger.copies {
+    result.has(id) == (each.is_recalled and each.settlement is none)
+  }
+
+  ids_below(ledger.copies.size).filter(id => {
+    each = ledger.copies[id]
+    each.is_recalled and each.settlement is none
+  })
+}
+
+fn by_recipient(ledger: Ledger, ids: [Int]) -> List<Int> {
+  ids.sorted_by(id => (ledger.copies[id].handout.recipient[..], id))
 }
 
 fn copies(ledger: Ledger, ids: [Int]) -> Text {
