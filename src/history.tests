@@ -3,17 +3,34 @@
 import random
 import server/scenarios { power_loss, read_file, run_command }
 import ./main
-import ./scene { ok, refused_for_wish, start_daemon, with_daemon }
+import ./scene { ok, refused_for_wish, rows, start_daemon, with_daemon }
 
 const all_uses: List<Text> = ["research", "teaching"]
 const all_speakers: List<Text> = ["hēmi", "mere"]
 
 type Origin = recorded(speakers: List<Text>) | made(use: Text, inputs: List<Text>)
 data ModelFile { origin: Origin, text: Text, is_set_aside: Bool = false }
-data ModelCopy { name: Text, use: Text, recipient: Text, is_recalled: Bool = false }
+
+data ModelCopy {
+  name: Text,
+  use: Text,
+  recipient: Text,
+  is_recalled: Bool = false,
+  settled_with: Text? = none,
+}
+
+fn ModelCopy.state(self) -> Str {
+  if @settled_with is not none { "settled" } else if @is_recalled { "recall" } else { "permitted" }
+}
 
 // It has no `uses` if it withdrew them all.
-data ModelWish { is_withdrawal: Bool, speaker: Text, recordings: List<Text>, uses: List<Text> }
+data ModelWish {
+  is_withdrawal: Bool,
+  speaker: Text,
+  recordings: List<Text>,
+  uses: List<Text>,
+  note: Text?,
+}
 
 type Model {
   files: Map<Text, ModelFile> = Map(),
@@ -72,8 +89,17 @@ fn wishes(edit rng: random.Rng, speaker: Str, recordings: [Text], uses: [Text]) 
   words
 }
 
+fn Model.next_note(self, edit rng: random.Rng) -> Text? {
+  if rng.below(2) == 0 { none } else { "Form-{@wishes.size}" }
+}
+
+fn note_option(note: Text?) -> Text {
+  if note is some(text) { " --note {text}" } else { "" }
+}
+
 fn Model.permit(edit self, edit rng: random.Rng, speaker: Str, recordings: [Text], uses: [Text]) {
-  var command = "permit {wishes(edit rng, speaker, recordings, uses)}"
+  note = @next_note(edit rng)
+  var command = "permit {wishes(edit rng, speaker, recordings, uses)}{note_option(note)}"
   if @latest_undone(speaker, recordings, uses) is some(number) {
     expect run_command(command) == refused_for_wish(number, speaker)
     if rng.below(4) == 0 { return }
@@ -83,7 +109,7 @@ fn Model.permit(edit self, edit rng: random.Rng, speaker: Str, recordings: [Text
   }
 
   _ = ok(command)
-  @wishes.push(ModelWish { is_withdrawal: false, speaker, recordings, uses })
+  @wishes.push(ModelWish { is_withdrawal: false, speaker, recordings, uses, note })
   for name in recordings {
     for use in uses { @agreed.add((speaker, name, use)) }
   }
@@ -132,10 +158,11 @@ fn Model.get(edit self, edit rng: random.Rng, name: Str, use: Str, recipient: St
 }
 
 fn Model.withdraw(edit self, edit rng: random.Rng, speaker: Str, recordings: [Text], uses: [Text]) {
-  report = ok("withdraw {wishes(edit rng, speaker, recordings, uses)}")
+  note = @next_note(edit rng)
+  report = ok("withdraw {wishes(edit rng, speaker, recordings, uses)}{note_option(note)}")
 
   covered = @recordings_of(speaker).filter(name => recordings.is_empty() or recordings.has(name))
-  @wishes.push(ModelWish { is_withdrawal: true, speaker, recordings: covered, uses })
+  @wishes.push(ModelWish { is_withdrawal: true, speaker, recordings: covered, uses, note })
   for name in covered {
     for use in all_uses {
       if uses.is_empty() or uses.has(use) { @agreed.swap_remove((speaker, name, use)) }
@@ -166,11 +193,73 @@ fn Model.withdraw(edit self, edit rng: random.Rng, speaker: Str, recordings: [Te
     ModelCopy { name, use, .. } = @copies[id]
     if not @permits(name, use) { @copies[id].is_recalled = true }
     if @copies[id].is_recalled and @comes_from(name, covered) {
-      expected.push("recall copy {id + 1} {name}")
+      expected.push("{@copies[id].state()} copy {id + 1} {name}")
     }
   }
 
   expect first_columns(report, 3) == expected + @near_misses(speaker, recordings, uses)
+}
+
+fn Model.settle(edit self, edit rng: random.Rng, note: Str) {
+  // Most of the numbers are those of recalled copies.
+  var numbers = List<Int>()
+  for id, each in @copies {
+    if rng.below(if each.is_recalled { 2 } else { 10 }) == 0 { numbers.push(id + 1) }
+  }
+
+  if numbers.is_empty() or rng.below(4) == 0 { numbers.push(rng.below(@copies.size + 2)) }
+  rng.shuffle(edit numbers)
+  command = "settle {numbers.map(number => "{number}").join(" ")} --note {note}"
+  if not numbers.all(number => @copies.get(number - 1) is some(each) and each.is_recalled) {
+    expect run_command(command).exit_code == 1
+    return
+  }
+
+  var expected = List<Text>()
+  for id in 0..@copies.size {
+    if not numbers.has(id + 1) { continue }
+    if @copies[id].settled_with is none { @copies[id].settled_with = note }
+    expected.push(@copy_row(id))
+  }
+
+  expect rows(command) == expected
+}
+
+fn Model.copy_row(self, id: Int) -> Text {
+  each = @copies[id]
+  row = "{each.state()} | copy {id + 1} | {each.name} | {each.use} | {each.recipient} | T | U"
+  if each.settled_with is some(note) { "{row} | T | U | {note}" } else { row }
+}
+
+fn Model.agreed_uses(self, speaker: Str, name: Str) -> Text {
+  uses = all_uses.filter(use => @agreed.has((speaker, name, use)))
+  if uses.is_empty() { "(no uses)" } else { uses.join(", ") }
+}
+
+fn Model.compare_account(self, speaker: Str) {
+  theirs = @recordings_of(speaker).sorted()
+  var expected = theirs.map(name => "permits | {speaker} | {name} | {@agreed_uses(speaker, name)}")
+  for at, wish in @wishes {
+    if wish.speaker != speaker { continue }
+    verb = if wish.is_withdrawal { "withdrew" } else { "gave" }
+    uses = if wish.uses.is_empty() { "(all uses)" } else { wish.uses.sorted().join(", ") }
+    note = wish.note else "(no note)"
+    for name in theirs.filter(name => wish.recordings.has(name)) {
+      expected.push("{verb} | wish {at + 1} | {name} | {uses} | T | U | {note}")
+    }
+  }
+
+  for job, name in @files.keys().filter(name => @files[name].origin is :made(_, _)) {
+    state = if @files[name].is_set_aside { "set aside" } else { "ready" }
+    if @comes_from(name, theirs) { expected.push("{state} | job {job} | {name}") }
+  }
+
+  for id, each in @copies {
+    if @comes_from(each.name, theirs) { expected.push(@copy_row(id)) }
+  }
+
+  if speaker == "hēmi" { expected.push("check | hemi | encore | research, teaching") }
+  expect rows("account {speaker}") == expected
 }
 
 // No two of the model's uses are alike. src/reports.tests draws those.
@@ -193,7 +282,9 @@ fn first_columns(report: Str, count: Size) -> List<Text> {
 }
 
 fn Model.compare_lists(self) {
-  expect first_columns(ok("list"), 3) == @files.map((name, file) => {
+  originals_first = @files.keys().sorted_by(name => @files[name].origin is :made(_, _))
+  expect first_columns(ok("list"), 3) == originals_first.map(name => {
+    file = @files[name]
     state = if file.origin is :recorded(_) {
       "original"
     } else if file.is_set_aside {
@@ -206,13 +297,14 @@ fn Model.compare_lists(self) {
     if uses.is_empty() { "{name} {state} (no uses)" } else { "{name} {state} {uses.join(", ")}" }
   })
 
-  var copies = List<Text>()
+  var copies = List<Text>(), open = List<(Text, Int)>()
   for id, each in @copies {
-    state = if each.is_recalled { "recall" } else { "permitted" }
-    copies.push("{state} copy {id + 1} {each.name} {each.use} {each.recipient}")
+    copies.push(@copy_row(id))
+    if each.state() == "recall" { open.push((each.recipient, id)) }
   }
 
-  expect first_columns(ok("copies"), 5) == copies
+  expect rows("copies") == copies
+  expect rows("copies --open") == open.sorted().map(((_, id)) => @copy_row(id))
 }
 
 test "any history of commands and power cuts hands out, sets aside and lists what the model does" (
@@ -228,12 +320,12 @@ test "any history of commands and power cuts hands out, sets aside and lists wha
     model.permit(edit rng, "hemi", ["encore"], all_uses)
     model.permit(edit rng, "mere", ["story", "duet"], all_uses)
 
-    for step in 0..40 {
+    for step in 0..48 {
       speaker = pick(edit rng, all_speakers)
       theirs = model.recordings_of(speaker)
       use = pick(edit rng, all_uses)
       names: List<Text> = [pick(edit rng, model.files.keys()), pick(edit rng, model.files.keys())]
-      match rng.below(16) {
+      match rng.below(19) {
         0..=4 => {
           recordings = theirs[rng.below(2)..]
           model.permit(edit rng, speaker, recordings, [use])
@@ -244,6 +336,8 @@ test "any history of commands and power cuts hands out, sets aside and lists wha
           (recordings, uses) = (pick_some(edit rng, theirs), pick_some(edit rng, all_uses))
           model.withdraw(edit rng, speaker, recordings, uses)
         }
+        15 | 16 => model.settle(edit rng, "gone-{step}")
+        17 => model.add(edit rng, "later-{step}", [speaker], "later {step}\n")
         else => {
           power_loss()
           _ = start_daemon()
@@ -251,6 +345,7 @@ test "any history of commands and power cuts hands out, sets aside and lists wha
       }
 
       model.compare_lists()
+      model.compare_account(speaker)
     }
   })
 }
