@@ -1,4 +1,7 @@
 // What a family is told about their recordings, and how their recalls are closed.
+import sim
+import tasks
+import time
 import server/scenarios { main_host, power_loss, run_command, set_disk_fault, wait, write_file }
 import ./main
 import ./scene { ok, refused, refused_for_wish, rows, start_daemon, with_daemon }
@@ -298,5 +301,82 @@ test "while the disk can't save, a settlement changes nothing, and a withdrawal 
     power_loss()
     _ = start_daemon()
     expect ok("account Mere") == before and rows("copies --open") == open
+  })
+}
+
+// The time in this column of the report's last line, and the user after it.
+fn stamp_in(report: Str, column: Size) -> (Moment, Text) {
+  columns = (report.lines().last() else "").split('\t').list()
+  (time.parse(columns[column]) else panic("there's no time in {report}"), columns[column + 1])
+}
+
+test "each wish and settlement has the time and user of its own command" with scenarios {
+  with_daemon(main.main, () => {
+    add("a", ["Mere"])
+    _ = ok("permit Mere --recording a --use radio")
+    gave = stamp_in(ok("account Mere"), 4)
+    wait(1h)
+    _ = ok("get a --use radio --to Irirangi --out 1")
+    wait(1h)
+    _ = ok("withdraw Mere")
+    wait(1h)
+    settled = ok("settle 1 --note gone")
+    (copied_at, user) = stamp_in(settled, 5)
+
+    withdrew = stamp_in(ok("account Mere").lines()[2], 4)
+    for (hours, (at, by)) in [(-1, gave), (1, withdrew), (2, stamp_in(settled, 7))] {
+      expect by == user and ((at - copied_at) - 1h * hours).ms().abs() < 1000
+    }
+  })
+}
+
+test "whatever fails, an acknowledged wish or settlement is kept, and none is kept twice"
+    with scenarios {
+  with_daemon(main.main, () => {
+    add("a", ["Mere"])
+    _ = ok("permit Mere --recording a --use teaching --use radio")
+    _ = ok("get a --use radio --to Irirangi --out 1")
+    _ = ok("withdraw Mere --use radio")
+    (command, row) = each(
+      ("permit Mere --recording a --use radio --again", "gave | wish 3 | a | radio | T | U | x"),
+      ("withdraw Mere", "withdrew | wish 3 | a | (all uses) | T | U | x"),
+      ("settle 1", "settled | copy 1 | a | radio | Irirangi | T | U | T | U | x"),
+    )
+
+    result = simulate(() => run_command("{command} --note x"))
+    wait(10s)
+    power_loss()
+    _ = start_daemon()
+    kept = rows("account Mere").filter(line => line.ends_with(" | x"))
+    expect kept == [row] or (kept.is_empty() and result.exit_code != 0)
+  })
+}
+
+test "staff who act at once can't undo a withdrawal, or settle a copy in two ways" with scenarios {
+  with_daemon(main.main, () => {
+    add("a", ["Mere"])
+    _ = ok("permit Mere --recording a --use teaching --use radio")
+    _ = ok("get a --use radio --to Irirangi --out 1")
+    _ = ok("withdraw Mere --use radio")
+
+    (permitted, _, first, second) = simulate(
+      only: [],
+      () => tasks.all(
+        () => run_command("permit Mere --recording a --use teaching"),
+        () => ok("withdraw Mere --use teaching"),
+        () => ok("settle 1 --note returned"),
+        () => ok("settle 1 --note destroyed"),
+      ),
+    )
+
+    expect first == second and ok("copies") == first
+    lines = rows("account Mere")
+    expect lines[0] == "permits | mere | a | (no uses)"
+    if permitted.exit_code == 0 {
+      expect lines[3].starts_with("gave | wish 3 ") and lines[4].starts_with("withdrew | wish 4 ")
+    } else {
+      expect permitted == refused_for_wish(3, "mere")
+      expect lines[3].starts_with("withdrew | wish 3 ") and lines.size == 5
+    }
   })
 }

@@ -61,6 +61,18 @@ test "an older journal's wishes are numbered, and have the times and users that 
   })
 }
 
+test "a wish has the user that was saved with it, and not the daemon's" with scenarios {
+  with_daemon(main.main, () => {
+    _ = ok("add a story.wav --speaker Mere")
+    power_loss()
+
+    entry = Entry { at: Clock.now(), user: 1234, change: :withdraw(Withdrawal { speaker: "mere" }) }
+    main_host().run_function(() => append_to_journal(bytes.encode(entry)) catch e { panic("{e}") })
+    _ = start_daemon()
+    expect ok("account Mere").ends_with("\t{entry.at}\tuser 1234\t(no note)\n")
+  })
+}
+
 const journal_files: List<Text> = ["data/ledger.0", "data/ledger.1"]
 const tally_files: List<Text> = ["data/tally.0", "data/tally.1"]
 

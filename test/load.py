@@ -1,5 +1,6 @@
 #!/usr/bin/env python3
 """Runs the built program on a large recording, a large ledger, and many clients at once."""
+import collections
 import concurrent.futures
 import filecmp
 import json
@@ -116,6 +117,33 @@ def large_ledger():
         assert report.count("set aside") == 5 * SCALE
 
 
+def large_account():
+    """One speaker has many recordings, a copy of each, and a withdrawal for each."""
+    names = [f"kuia-{n}" for n in range(300 * SCALE)]
+    for name in names:
+        ask(request="add", name=name, speakers=["kuia"], size=2, then=b'hi"whole"\n')
+    ask(request="permit", speaker="kuia", recordings=names, uses=["teaching"], note="form 12")
+    numbers = []
+    for n, name in enumerate(names):
+        receipt = consent("get", name, "--use", "teaching", "--to", f"kura {n % 12}", "--out", name)
+        numbers.append(receipt.stdout.split()[-1])
+    for name in names:
+        ask(request="withdraw", speaker="kuia", recordings=[name], uses=["teaching"])
+
+    everything = [word for name in names for word in ["--recording", name]]
+    timed("permit", lambda: consent("permit", "kuia", *everything, "--use", "research"))
+    consent("permit", "kuia", *everything, "--use", "teaching", code=1)
+    assert timed("open copies", lambda: consent("copies", "--open")).stdout.count("\tkuia-") == len(names)
+    timed("settle", lambda: consent("settle", *numbers, "--note", "returned"))
+    assert "\tkuia-" not in consent("copies", "--open").stdout
+
+    account = timed("account", lambda: consent("account", "kuia").stdout)
+    kinds = collections.Counter(line.split("\t")[0] for line in account.splitlines())
+    each = len(names)
+    assert kinds == {"permits": each, "gave": 2 * each, "withdrew": each, "settled": each}, kinds
+    return account
+
+
 def unread_log_holds_nothing_up():
     daemon = start(log=subprocess.PIPE)
     try:
@@ -134,11 +162,13 @@ try:
     large_recording()
     timed("races", withdrawals_race_with_jobs)
     timed("large ledger", large_ledger)
+    account = timed("large account", large_account)
     listing = timed("list", lambda: consent("list").stdout)
     daemon.kill()
     daemon.wait()
     daemon = timed("restart", start)
     assert consent("list").stdout == listing
+    assert consent("account", "kuia").stdout == account
 finally:
     daemon.terminate()
     daemon.wait()
