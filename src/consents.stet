@@ -100,7 +100,12 @@ pub fn Consents.covered_by(self, withdrawal: Withdrawal) -> Set<Text> {
   claim every name: Text { result.has(name) == would_cover(self, withdrawal, name) }
 
   if not withdrawal.recordings.is_empty() { return Set.of(withdrawal.recordings) }
-  Set.of(@speakers.keys().filter(name => @speaks_in(withdrawal.speaker, name)))
+  var theirs = Set<Text>()
+  for name, speakers in @speakers {
+    if speakers.has(withdrawal.speaker) { theirs.add(name) }
+  }
+
+  theirs
 }
 
 spec fn would_cover(consents: Consents, withdrawal: Withdrawal, recording: Text) -> Bool {
