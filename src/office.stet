@@ -89,6 +89,14 @@ pub fn Books.commit(edit self, change: Change, user: Int?) fails Refusal | error
       and (change is :withdraw(_) | :end_job(_, :failed(_, _)) or is_saved(change))
   }
 
+  // It's applied with the time and user that are saved with it, so a replay has the same.
+  claim before changes.apply(_, _, stamp) {
+    stamp.user == user
+      and last bytes.encode<Entry>(entry) returned _
+      and entry.at == stamp.at
+      and entry.user == user
+  }
+
   claim if succeeds {
     changes.apply called and is_saved(change) and @unsaved.is_empty()
   }

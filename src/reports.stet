@@ -273,6 +273,8 @@ fn open_copies(ledger: Ledger) -> List<Int> {
 }
 
 fn by_recipient(ledger: Ledger, ids: [Int]) -> List<Int> {
+  claim is_permutation(result, ids)
+
   ids.sorted_by(id => (ledger.copies[id].handout.recipient[..], id))
 }
 
