@@ -2,8 +2,8 @@
 
 ## Open questions about the spec
 - **Should the daemon refuse to start if damage has cost its journal only a `permit` or a
-  settlement?** It starts, as it did before, since that releases nothing. But the account then lacks
-  that wish, whose number goes to the next one, and that copy is open again.
+  settlement?** It starts, since that releases nothing. But the account then lacks that wish,
+  despite rule 10, and its number goes to the next one. That copy is open again.
 - **Are Te Kura and te kura one school, for `copies --open`?** No. Recipients are kept as they were
   typed, and the ticket sorts them in byte order, so the two spellings are listed apart.
 
@@ -69,7 +69,8 @@
 - `settle` is refused whole if a copy is unknown or was never recalled. Settling a copy again
   succeeds, and keeps its first settlement.
 - A settlement is acknowledged only once it's saved, and one that the disk can't save changes
-  nothing.
+  nothing. If the disk can't even erase the failed write, and the daemon is restarted before it can,
+  that settlement may then be there. So may a `permit` that failed in that way.
 - Files that are set aside move to set-aside/ in the data folder, under their job's number. They're
   never deleted, and no command gives them out.
 - A failed command's errors may quote a recording. So their last 64 KiB are kept under the job's
