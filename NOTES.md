@@ -20,8 +20,8 @@
 8. A withdrawal lists every alike yes that it leaves, and takes none of them back.
 9. A daemon that starts has every withdrawal that it acknowledged, however often it was restarted
    before, unless its tally was lost or a backup restored.
-10. An account shows every acknowledged wish of its speaker, just as it was recorded. Taken in order,
-    its wishes give exactly what the speaker permits today.
+10. An account shows every acknowledged wish of its speaker, just as it was recorded. Taken in
+    order, its wishes give exactly what the speaker permits today.
 11. No yes that a withdrawal covered is given again without `--again`.
 12. A recalled copy stays open until staff settle that very copy. Settling permits nothing, and
     drops no copy from a withdrawal's list.
