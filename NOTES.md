@@ -1,11 +1,13 @@
 # Notes
 
 ## Open questions about the spec
-- **Should the daemon refuse to start if damage has cost its journal only a `permit` or a
-  settlement?** It starts, since that releases nothing. But the account then lacks that wish,
-  despite rule 10, and its number goes to the next one. That copy is open again.
-- **Are Te Kura and te kura one school, for `copies --open`?** No. Recipients are kept as they were
-  typed, and the ticket sorts them in byte order, so the two spellings are listed apart.
+- **Should `add-speaker` set aside what was already made from the recording?** The ticket doesn't
+  say, but it does. The new speaker hasn't said yes, so by rules 1 and 2 nothing from that recording
+  is permitted. Its jobs are stopped, its outputs set aside and its copies recalled. As after a
+  withdrawal, her later yes brings none of that back, so staff run the jobs again.
+- **Should it list those jobs and copies, as `withdraw` does?** It prints only the `permits` lines
+  that the ticket gives. `account` of the new speaker lists them, and `copies --open` has the
+  recalls.
 
 ## What must always hold
 1. Something made from recordings permits only the uses that all its sources permit.
@@ -18,13 +20,16 @@
 6. A job gets no recording but those that it named.
 7. No number of waiting clients keeps a withdrawal from being heard.
 8. A withdrawal lists every alike yes that it leaves, and takes none of them back.
-9. A daemon that starts has every withdrawal that it acknowledged, however often it was restarted
-   before, unless its tally was lost or a backup restored.
+9. A daemon that starts has every withdrawal and added speaker that it acknowledged, however often
+   it was restarted before, unless its tally was lost or a backup restored.
 10. An account shows every acknowledged wish of its speaker, just as it was recorded. Taken in
     order, its wishes give exactly what the speaker permits today.
 11. No yes that a withdrawal covered is given again without `--again`.
 12. A recalled copy stays open until staff settle that very copy. Settling permits nothing, and
     drops no copy from a withdrawal's list.
+13. Adding a speaker drops no other speaker, and changes nobody's wishes.
+14. Once `add-speaker` has exited with 0, those people are speakers in that recording for good, and
+    nothing from it is released without their yes.
 
 ## Other rules
 - Anyone who can open the socket may record a family's wishes. Staff are trusted to name a
@@ -33,9 +38,16 @@
   several or all of a speaker's.
 - Speakers and uses are compared without regard to case, spacing or how a macron is encoded, and are
   shown in lower case. Macrons count, so Hemi and Hēmi are two people. Files' names are exact.
-- `add` and `permit` refuse a new speaker or use with an invisible character, such as a soft hyphen.
-  One that's already in the ledger can only be withdrawn by pasting it exactly.
-- A recording's speakers can't be changed. To correct them, withdraw it and add it under a new name.
+- `add`, `add-speaker` and `permit` refuse a speaker or use with an invisible character, such as a
+  soft hyphen. One that's already in the ledger can only be withdrawn by pasting it exactly.
+- A speaker can't be removed. To correct one, withdraw the recording and add it under a new name.
+- `add-speaker` is refused for an unknown name or a job's. Naming someone who already speaks in the
+  recording adds nothing for them. It prints a `permits` line for each person named, in byte order.
+- `show` lists a recording's speakers in the order that they were entered.
+- Adding a speaker isn't a wish, and an earlier withdrawal of theirs doesn't cover that recording.
+  Nor does it reach the same bytes under another name.
+- The rules below for a withdrawal that the disk can't save or can't finish, and for a client that's
+  keeping a copy, hold for `add-speaker` too.
 - Every `permit` or `withdraw` that takes effect is a wish, even a repeat. Wishes are numbered from
   1, across all speakers. Those in an older data folder count like any others.
 - A note is kept as it's typed. One that's blank or has a control character is mistyped.
@@ -66,6 +78,7 @@
 - A withdrawal waits up to 20 seconds for a client that has been told to keep a copy. One that's
   suspended for longer can still name its file after the acknowledgment, which lists it for recall.
 - Every copy of a file that's set aside is listed for recall, whatever it was handed out for.
+- Recipients are kept as they're typed, so `copies --open` lists Te Kura and te kura apart.
 - `settle` is refused whole if a copy is unknown or was never recalled. Settling a copy again
   succeeds, and keeps its first settlement.
 - A settlement is acknowledged only once it's saved, and one that the disk can't save changes
@@ -88,5 +101,8 @@
   until they're dropped.
 - The daemon won't start if its journal has a whole entry that it can't replay, since that might be
   a withdrawal.
+- It does start if damage has cost its journal only a `permit` or a settlement, since that releases
+  nothing. Despite rule 10, the account then lacks that wish, whose number goes to the next one.
+  That copy is open again.
 - Log lines that nobody reads in time are dropped, so that they can't hold up a withdrawal.
 - The daemon exits if saving one change hangs for some 30 seconds.
