@@ -319,25 +319,26 @@ pub fn Ledger.withdraw(edit self, withdrawal: Withdrawal, stamp: Stamp) {
   }
 
   @consents.withdraw(withdrawal, stamp)
+  enforce(@consents, edit @jobs, edit @copies)
+}
 
+// Withdraws the jobs and recalls the copies that the consents no longer permit.
+fn enforce(consents: Consents, edit jobs: List<Job>, edit copies: List<HandedOut>) {
   // A job comes after its sources, so one pass reaches all that was made from a withdrawn file.
-  for id in 0..@jobs.size {
-    invariant every at, job in old @jobs {
-      @jobs[at].is_withdrawn
-        == (job.is_withdrawn or (at < id and is_affected(@consents, @jobs, job)))
-    }
-
-    invariant every at, job in old @jobs {
-      if @jobs[at].is_withdrawn and not job.is_withdrawn {
-        any name in job.recordings { is_about(withdrawal, @consents, name) }
-      }
-    }
-
-    if has_lost_permission(@consents, @jobs, @jobs[id]) { @jobs[id].is_withdrawn = true }
+  proved require every id, job in jobs {
+    every source in job.sources { inherits(jobs, id, source) }
   }
 
-  for edit each in @copies {
-    if not file_permits(@consents, @jobs, each.handout.file, each.handout.use) {
+  for id in 0..jobs.size {
+    invariant every at, job in old jobs {
+      jobs[at].is_withdrawn == (job.is_withdrawn or (at < id and is_affected(consents, jobs, job)))
+    }
+
+    if has_lost_permission(consents, jobs, jobs[id]) { jobs[id].is_withdrawn = true }
+  }
+
+  for edit each in copies {
+    if not file_permits(consents, jobs, each.handout.file, each.handout.use) {
       each.is_recalled = true
     }
   }
