@@ -8,6 +8,7 @@ import ./ledger {
 
 pub type Change =
   | add_recording(name: Text, speakers: List<Text>, content: Content)
+  | add_speakers(recording: Text, speakers: List<Text>)
   | permit(Permission)
   | withdraw(Withdrawal)
   | submit(Order)
@@ -16,12 +17,15 @@ pub type Change =
   | settle(copy_numbers: List<Int>, note: Text)
 
 // Whether the change only takes something away, so that it's safer to apply than to refuse.
-pub fn Change.only_restricts(self) -> Bool { self is :withdraw(_) | :end_job(_, :failed(_, _)) }
+pub fn Change.only_restricts(self) -> Bool {
+  self is :add_speakers(_, _) | :withdraw(_) | :end_job(_, :failed(_, _))
+}
 
 pub type Refusal =
   | name_taken(Text)
   | no_such_file(Text)
   | not_a_job(Text)
+  | not_a_recording(Text)
   | no_inputs
   | not_made(Text)
   | job_failed(name: Text, reason: Text)
@@ -41,6 +45,7 @@ pub fn Refusal.message(self) -> Text {
     :name_taken(name) => "the name {name} is taken"
     :no_such_file(name) => "nothing is named {name}"
     :not_a_job(name) => "{name} is a recording, and not a job"
+    :not_a_recording(name) => "{name} is a job, and not a recording"
     :no_inputs => "a job needs at least one input"
     :not_made(name) => "{name} hasn't been made"
     :job_failed(name, reason) => "{name} failed: {reason}"
@@ -115,6 +120,9 @@ pub fn check_fits(ledger: Ledger, change: Change) {
 
   match change {
     :add_recording(name, _, _) => check_name_is_free(ledger, name)
+    :add_speakers(name, _) => if find(ledger, name) is :output(_) {
+      fail Refusal.not_a_recording(name)
+    }
     :permit(permission) => check_speaks_in(ledger, permission.speaker, permission.recordings)
     :withdraw(withdrawal) => check_withdrawal(ledger, withdrawal)
     :submit(order) => {
@@ -188,6 +196,7 @@ pub fn apply(edit ledger: Ledger, change: Change, stamp: Stamp) {
 
   match change {
     :add_recording(name, speakers, content) => ledger.add_recording(name, speakers, content)
+    :add_speakers(recording, speakers) => ledger.add_speakers(recording, speakers)
     :permit(permission) => ledger.permit(permission, stamp)
     :withdraw(withdrawal) => ledger.withdraw(withdrawal, stamp)
     :submit(order) => {

@@ -71,6 +71,24 @@ test "a misspelled withdrawal is refused, and a repeated one isn't" {
   for _ in 0..2 { make(edit ledger, :withdraw(mere)) }
 }
 
+test "speakers are added only to a recording, even one that took a failed job's name" {
+  var ledger = sample()
+  expect check(ledger, :add_speakers("song", ["ana"])) fails :no_such_file("song")
+  expect check(ledger, :add_speakers("clip", ["ana"])) fails :not_a_recording("clip")
+
+  make(edit ledger, :end_job(0, :failed("it broke", none)))
+  expect check(ledger, :add_speakers("clip", ["ana"])) fails :not_a_recording("clip")
+  make(edit ledger, :add_recording("clip", ["tama"], content))
+  make(edit ledger, :add_speakers("clip", ["ana"]))
+  expect ledger.consents.speakers["clip"] == ["tama", "ana"]
+}
+
+test "a job that finishes just after a speaker is added makes nothing" {
+  var ledger = sample()
+  make(edit ledger, :add_speakers("story", ["ana"]))
+  expect check(ledger, :end_job(0, :made(content))) fails :not_pending
+}
+
 // A slow model, written from the spec's words. It walks back through each file's inputs.
 type Model {
   speakers: Map<Text, List<Text>> = Map(),

@@ -153,6 +153,15 @@ pub fn Consents.add_recording(edit self, recording: Str, speakers: [Text]) {
   @speakers[recording] = speakers
 }
 
+// Those who are new go after the others, in the order given.
+pub fn Consents.add_speakers(edit self, recording: Str, named: [Text]) {
+  edit speakers = @speakers[recording]
+  var known = Set.of(speakers)
+  for speaker in named {
+    if known.add(speaker) { speakers.push(speaker) }
+  }
+}
+
 pub fn Consents.permit(edit self, permission: Permission, stamp: Stamp) {
   require permission.recordings.all(name => @speaks_in(permission.speaker, name))
   claim every grant: Grant {

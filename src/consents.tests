@@ -72,3 +72,11 @@ test "each wish is kept, even a repeat, with the recordings that it covered at t
     wish => "{wish.speaker} {wish.kind.name} {wish.recordings.keys().join(" ")}"
   ) == ["hēmi gave song", "mere withdrew story", "mere withdrew story later"]
 }
+
+test "new speakers go after the others, once each, and haven't said yes to anything" {
+  var consents = agreed_to_everything()
+  consents.add_speakers("story", ["tama", "mere", "ana", "tama"])
+  expect consents.speakers["story"] == ["hēmi", "mere", "tama", "ana"]
+  expect consents.speakers["song"] == ["hēmi", "mere"]
+  expect not consents.permits("story", "teaching") and consents.permits("song", "teaching")
+}

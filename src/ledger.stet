@@ -93,11 +93,20 @@ pub type Ledger {
       id < @consents.wishes.size and identical(@consents.wishes[id], wish)
     }
   }
-  // No recording is replaced, and no speaker is dropped from one.
+  // No recording is replaced, and no speaker is dropped from one. Only `add_speakers` adds any.
   claim every method {
-    every name, content in old @originals {
-      @originals.get(name) == content
-        and @consents.speakers.get(name) == (old @consents).speakers.get(name)
+    every name, content in old @originals { @originals.get(name) == content }
+  }
+  claim every method {
+    every name, earlier in (old @consents).speakers {
+      @consents.speakers.get(name) is some(now)
+        and earlier.size <= now.size
+        and now[..earlier.size] == earlier
+    }
+  }
+  claim every method except [add_speakers] {
+    every name, _ in old @originals {
+      @consents.speakers.get(name) == (old @consents).speakers.get(name)
     }
   }
   // A job keeps the order, sources and recordings that it was submitted with, and only one that's
@@ -205,6 +214,15 @@ pub fn Ledger.add_recording(edit self, name: Str, speakers: [Text], content: Con
 
   @consents.add_recording(name, speakers)
   @originals[name] = content
+}
+
+// A new speaker hasn't said yes to anything, so this withdraws the jobs that come from the
+// recording, and recalls their copies and its own.
+pub fn Ledger.add_speakers(edit self, recording: Str, speakers: [Text]) {
+  require @originals.has(recording)
+
+  @consents.add_speakers(recording, speakers)
+  enforce(@consents, edit @jobs, edit @copies)
 }
 
 pub fn Ledger.permit(edit self, permission: Permission, stamp: Stamp) {

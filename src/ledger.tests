@@ -87,3 +87,19 @@ test "a withdrawal recalls the copies for that use, and every copy of what's set
   expect recalled.join(" ")
     == "story:research transcript:research transcript:teaching clip:research"
 }
+
+test "a new speaker withdraws all that comes from the recording, and her yes brings none back" {
+  var ledger = sample()
+  for name in ["song", "lesson", "clip"] {
+    file = ledger.file(name)
+    ledger.hand_out(Handout { file, use: "teaching", recipient: name, user: 0, at: Moment.epoch() })
+  }
+
+  ledger.add_speakers("song", ["hēmi"])
+  expect ledger.withdrawn() == ""
+
+  ledger.add_speakers("song", ["ana"])
+  ledger.permit(Permission { speaker: "ana", recordings: ["song"], uses: ["teaching"] }, stamp)
+  expect ledger.withdrawn() == "lesson jingle" and ledger.uses("song") == "teaching"
+  expect ledger.copies.map(each => each.is_recalled) == [true, true, false]
+}

@@ -34,6 +34,7 @@ claim never uses office.Books.commit except [daemon.handle, runner.run_job]
 // The ledger changes only by a commit, or by replaying the journal of earlier ones.
 claim never uses changes.apply except [office.Books.commit, office.Books.open]
 claim never uses ledger.Ledger.add_recording except [changes.apply]
+claim never uses ledger.Ledger.add_speakers except [changes.apply]
 claim never uses ledger.Ledger.permit except [changes.apply]
 claim never uses ledger.Ledger.withdraw except [changes.apply]
 claim never uses ledger.Ledger.submit except [changes.apply]

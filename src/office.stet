@@ -86,7 +86,8 @@ pub fn Books.commit(edit self, change: Change, user: Int?) fails Refusal | error
   claim before changes.apply(_, applied, _) {
     applied == change
       and changes.check(change: change) returned _
-      and (change is :withdraw(_) | :end_job(_, :failed(_, _)) or is_saved(change))
+      and (change is :add_speakers(_, _) | :withdraw(_) | :end_job(_, :failed(_, _))
+        or is_saved(change))
   }
 
   // It's applied with the time and user that are saved with it, so a replay has the same.
