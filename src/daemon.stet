@@ -12,7 +12,7 @@ import ./consents { Permission, Withdrawal }
 import ./ledger { Content, Order }
 import ./names { Label, Name }
 import ./office { Books, Office }
-import ./protocol { Add, Get, Permit, Reply, Request, Run, Settle, Wire, Withdraw }
+import ./protocol { Add, AddSpeaker, Get, Permit, Reply, Request, Run, Settle, Wire, Withdraw }
 import ./release
 import ./runner
 import ./sandbox { Confinement }
@@ -131,6 +131,9 @@ pub spec fn asks_for(request: Request, change: Change) -> Bool {
     :add(asked) => change is :add_recording(name, speakers, _)
       and name == asked.name
       and are_keys_of(speakers, asked.speakers)
+    :add_speaker(asked) => change is :add_speakers(recording, speakers)
+      and recording == asked.recording
+      and are_keys_of(speakers, asked.speakers)
     :permit(asked) => change is :permit(given)
       and given.speaker == names.key(asked.speaker)
       and are_same(given.recordings, asked.recordings)
@@ -165,6 +168,7 @@ fn handle(vault: Vault, edit wire: Wire, user: Int) {
   claim before Wire.send<Reply>(_, reply) {
     if reply is :done(_) {
       last Wire.receive<Request> returned request and match request {
+        :add_speaker(_) => add_speaker returned _
         :withdraw(_) => withdraw returned _
         :add(_) | :permit(_) | :run(_) | :cancel(_) | :settle(_) => Office.commit returned _
         else => true
@@ -174,6 +178,7 @@ fn handle(vault: Vault, edit wire: Wire, user: Int) {
 
   text = match wire.receive<Request>() {
     :add(request) => add(vault, edit wire, request, user)
+    :add_speaker(request) => add_speaker(vault, request, user)
     :permit(request) => permit(request, user)
     :withdraw(request) => withdraw(vault, request, user)
     :account(request) => Office.report(:account(names.key(request.speaker)))
@@ -210,6 +215,18 @@ fn add(vault: Vault, edit wire: Wire, request: Add, user: Int) -> Text {
   "added {name}, with no uses permitted yet\n"
 }
 
+fn add_speaker(vault: Vault, request: AddSpeaker, user: Int) -> Text {
+  // It's acknowledged only once it's saved, the affected work has ended and the files have moved.
+  claim if succeeds { Office.commit returned _ and Vault.set_aside returned _ }
+  claim before Vault.set_aside(_, _) { work.wait_for_stopped returned _ }
+  claim before work.wait_for_stopped() { Office.commit returned _ }
+
+  // This is committed even if nobody is new, since it may repeat one that was never finished.
+  speakers = names.keys(request.speakers)
+  restrict(vault, :add_speakers(request.recording, speakers), user, "addition")
+  Office.report(:speakers(request.recording, speakers))
+}
+
 fn permit(request: Permit, user: Int) -> Text {
   speaker = names.key(request.speaker)
   recordings = request.recordings.map(name => Text(name))
@@ -244,18 +261,22 @@ fn withdraw(vault: Vault, request: Withdraw, user: Int) -> Text {
     note: request.note,
   }
 
-  Office.commit(:withdraw(withdrawal), user) catch error.Error(e) {
+  restrict(vault, :withdraw(withdrawal), user, "withdrawal")
+  Office.report(:withdrawal(withdrawal))
+}
+
+// Commits a change that takes permission away, and sets aside the files that depended on it.
+fn restrict(vault: Vault, change: Change, user: Int, noun: LogLine) {
+  Office.commit(change, user) catch error.Error(e) {
     Office.postpone_set_aside()
-    fail error.other("the withdrawal is in force, but isn't saved yet, so repeat it: {e}")
+    fail error.other("the {noun} is in force, but isn't saved yet, so repeat it: {e}")
   }
 
   set_files_aside(vault) catch e {
     fail error.other(
-      "the withdrawal is in force, but its files aren't set aside yet, so repeat it: {e}"
+      "the {noun} is in force, but its files aren't set aside yet, so repeat it: {e}"
     )
   }
-
-  Office.report(:withdrawal(withdrawal))
 }
 
 fn settle(request: Settle, user: Int) -> Text {

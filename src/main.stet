@@ -17,10 +17,10 @@ import ./protocol { Labels, Named, Names, Numbers, Words }
 import ./runner
 import ./sandbox
 
-// Nothing in the program gives or takes permission, or settles a copy, except a request that asks
-// for just that.
+// Nothing in the program adds a speaker, gives or takes permission, or settles a copy, except a
+// request that asks for just that.
 claim before office.Books.commit(_, change, _) {
-  if change is :permit(_) | :withdraw(_) | :settle(_, _) {
+  if change is :add_speakers(_, _) | :permit(_) | :withdraw(_) | :settle(_, _) {
     any protocol.Wire.receive<protocol.Request> returned request {
       daemon.asks_for(request, change)
     }
@@ -46,6 +46,7 @@ claim never uses ledger.Ledger.settle except [changes.apply]
 type Command =
   | serve(Serve)                          // run the daemon
   | add(name: Name, file: cli.File, Add)  // store an original recording
+  | add_speaker(recording: Name, Add)     // add a speaker, and set aside what was made without them
   | permit(speaker: Label, Permit)        // record a speaker's permission
   | withdraw(speaker: Label, Withdraw)    // take permission back, and list what that affects
   | account(speaker: Label)               // list a speaker's recordings, wishes, jobs and copies
@@ -171,6 +172,8 @@ fn run(command: Command) -> Text {
   match command {
     :serve(options) => serve(options)
     :add(name, file, options) => client.add(socket(), name, options.speakers, file.path())
+    :add_speaker(recording, Add { speakers }) =>
+      client.ask(socket(), :add_speaker(protocol.AddSpeaker { recording, speakers }))
     :permit(speaker, Permit { recordings, uses, note, again }) =>
       client.ask(socket(), :permit(protocol.Permit { speaker, recordings, uses, note, again }))
     :withdraw(speaker, Withdraw { recordings, uses, note }) =>

@@ -25,6 +25,7 @@ pub type Words = List<Text> where it.size > 0, "is needed"
 pub type Numbers = List<Int> where it.size > 0, "is needed"
 
 pub data Add { name: Name, speakers: Labels, size: Size }
+pub data AddSpeaker { recording: Name, speakers: Labels }
 
 pub data Permit {
   speaker: Label,
@@ -49,6 +50,7 @@ pub data Named { name: Name }
 
 pub type Request =
   | add(Add)
+  | add_speaker(AddSpeaker)
   | permit(Permit)
   | withdraw(Withdraw)
   | account(Account)

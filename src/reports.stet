@@ -12,6 +12,7 @@ pub type Topic =
   | numbered_copies(List<Int>)
   | file(Text)
   | permits(speaker: Text, recordings: List<Text>)
+  | speakers(recording: Text, speakers: List<Text>)
   | withdrawal(Withdrawal)
   | account(speaker: Text)
 
@@ -23,6 +24,8 @@ pub fn write(ledger: Ledger, topic: Topic) -> Text {
     :numbered_copies(numbers) => copies(ledger, Set.of(numbers).map(number => number - 1).sorted())
     :file(name) => show(ledger, changes.find(ledger, name))
     :permits(speaker, recordings) => permits(ledger, speaker, recordings)
+    :speakers(recording, speakers) =>
+      speakers.sorted().map(speaker => permits(ledger, speaker, [recording])).join("")
     :withdrawal(withdrawal) => after_withdrawal(ledger, withdrawal)
     :account(speaker) => account(ledger, speaker)
   }

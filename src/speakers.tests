@@ -1,0 +1,133 @@
+// Adding a speaker who was left out.
+import server/scenarios { main_host, power_loss, read_file, run_command }
+import ./main
+import ./scene { ok, refused, rows, start_daemon, with_daemon }
+
+// Mere, Hēmi, Tama and Ana all permit teaching for `a`, and Te Kura has a clip of it.
+fn hand_out_clip() {
+  _ = ok("add a story.wav --speaker Mere --speaker Hēmi")
+  _ = ok("permit Mere --recording a --use teaching")
+  _ = ok("add-speaker a --speaker Tama --speaker Ana --speaker TAMA")
+  for speaker in ["Hēmi", "Tama", "Ana"] { _ = ok("permit {speaker} --recording a --use teaching") }
+  _ = ok("run clip --use teaching --input a -- cat a")
+  _ = ok("wait clip")
+  _ = ok("get clip --use teaching --to 'Te Kura' --out 1")
+}
+
+fn everything() -> Text { ok("show a") + ok("list") + ok("copies") }
+
+test "new speakers are printed in byte order, and shown in the order that they were typed"
+    with scenarios {
+  with_daemon(main.main, () => {
+    _ = ok("add a story.wav --speaker Mere --speaker Hēmi")
+    _ = ok("permit Mere --recording a --use teaching")
+    expect rows("add-speaker a --speaker Tama --speaker Ana --speaker TAMA")
+      == ["permits | ana | a | (no uses)", "permits | tama | a | (no uses)"]
+    expect rows("account Tama") == ["permits | tama | a | (no uses)"]
+    expect rows("show a") == [
+      "name | a",
+      "permits | (no uses)",
+      "speaker | mere | teaching",
+      "speaker | hēmi | (no uses)",
+      "speaker | tama | (no uses)",
+      "speaker | ana | (no uses)",
+    ]
+  })
+}
+
+test "adding a speaker isn't a wish, and naming one again changes nothing" with scenarios {
+  with_daemon(main.main, () => {
+    hand_out_clip()
+    expect rows("account Tama")[1] == "gave | wish 3 | a | teaching | T | U | (no note)"
+    before = everything()
+    expect rows("add-speaker a --speaker MERE") == ["permits | mere | a | teaching"]
+    expect everything() == before and read_file("data/derived/0") == "he kōrero\n"
+  })
+}
+
+test "it's refused whole unless it names a recording, and speakers that `add` would take"
+    with scenarios {
+  with_daemon(main.main, () => {
+    hand_out_clip()
+    before = everything()
+    expect run_command("add-speaker clip --speaker Rangi")
+      == refused("clip is a job, and not a recording")
+    expect run_command("add-speaker absent --speaker Rangi") == refused("nothing is named absent")
+    expect run_command("add-speaker a").exit_code == 2
+    for name in ["Ma\u{ad}ia", "", " ", "a\tb"] {
+      expect run_command("add-speaker a --speaker Rangi --speaker '{name}'").exit_code == 2
+    }
+
+    expect run_command("account Rangi").exit_code == 1 and everything() == before
+  })
+}
+
+test "a speaker who was added can withdraw like any other" with scenarios {
+  with_daemon(main.main, () => {
+    hand_out_clip()
+    expect rows("withdraw Ana") == [
+      "permits | ana | a | (no uses)",
+      "set aside | job 0 | clip",
+      "recall | copy 1 | clip | teaching | Te Kura | T | U",
+    ]
+  })
+}
+
+test "an earlier withdrawal doesn't cover the recording, even after a restart" with scenarios {
+  with_daemon(main.main, () => {
+    _ = ok("add b story.wav --speaker Rangi")
+    _ = ok("add c song.wav --speaker Mere")
+    _ = ok("withdraw Rangi")
+    _ = ok("add-speaker c --speaker Rangi")
+    _ = ok("permit Rangi --recording c --use radio")
+    expect rows("account Rangi") == [
+      "permits | rangi | b | (no uses)",
+      "permits | rangi | c | radio",
+      "withdrew | wish 1 | b | (all uses) | T | U | (no note)",
+      "gave | wish 2 | c | radio | T | U | (no note)",
+    ]
+
+    before = ok("account Rangi") + ok("show c")
+    if each(true, false) { main_host().kill() } else { power_loss() }
+    _ = start_daemon()
+    expect ok("account Rangi") + ok("show c") == before
+  })
+}
+
+test "a new speaker stops jobs, sets files aside and recalls copies, and leaves the rest"
+    with scenarios {
+  with_daemon(main.main, () => {
+    hand_out_clip()
+    _ = ok("add song song.wav --speaker Mere")
+    _ = ok("permit Mere --recording song --use teaching")
+    _ = ok("get a --use teaching --to Aro --out 2")
+    _ = ok("get song --use teaching --to Aro --out 3")
+    _ = ok("run lesson --use teaching --input clip --input song -- slow")
+    _ = ok("run jingle --use teaching --input song -- cat song")
+
+    expect rows("add-speaker a --speaker Rangi --speaker Mere")
+      == ["permits | mere | a | teaching", "permits | rangi | a | (no uses)"]
+    expect read_file("data/set-aside/0") == "he kōrero\n" and read_file("data/derived/0") is none
+    recalls: List<Text> = [
+      "recall | copy 2 | a | teaching | Aro | T | U",
+      "recall | copy 1 | clip | teaching | Te Kura | T | U",
+    ]
+    expect rows("account Rangi") == [
+      "permits | rangi | a | (no uses)",
+      "set aside | job 0 | clip",
+      "stopped | job 1 | lesson",
+      recalls[1],
+      recalls[0],
+    ]
+    expect run_command("get a --use teaching --to Aro --out 4")
+      == refused("a isn't permitted for teaching")
+    _ = ok("wait jingle")
+
+    // The others' yeses stand, so his is enough for new work. It brings nothing back.
+    _ = ok("permit Rangi --recording a --use teaching")
+    _ = ok("run lesson --use teaching --input a -- cat a")
+    expect run_command("get clip --use teaching --to Aro --out 4")
+      == refused("permission for clip was withdrawn")
+    expect rows("copies --open") == recalls
+  })
+}
