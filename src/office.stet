@@ -57,7 +57,7 @@ pub type Books {
   is_set_aside_postponed: Bool = false,
 }
 
-// Fails if another daemon has the folder, or the journal has lost a withdrawal or a copy.
+// Fails if another daemon has the folder, or the journal has lost an entry that was tallied.
 pub fn Books.open(folder: Path) -> Books {
   // The tally is checked against the entries that were replayed, and later ones count on from them.
   claim if succeeds {
@@ -124,9 +124,9 @@ pub fn Books.commit(edit self, change: Change, user: Int?) fails Refusal | error
   // A withdrawal that isn't refused takes effect, whatever the disk does.
   claim if change is :withdraw(_) { changes.apply called or changes.check failed _ }
 
-  // The loss of any other entry releases nothing, but these two have to be tallied once they're
+  // The loss of any other entry releases nothing, but these three have to be tallied once they're
   // saved.
-  claim if succeeds and change is :withdraw(_) | :hand_out(_) {
+  claim if succeeds and change is :add_speakers(_, _) | :withdraw(_) | :hand_out(_) {
     Tally.note(entries: @entry_count) returned _
   }
 
@@ -146,7 +146,7 @@ pub fn Books.commit(edit self, change: Change, user: Int?) fails Refusal | error
     @apply(entry)
   }
 
-  if change is :withdraw(_) | :hand_out(_) { @tally.note(@entry_count) }
+  if change is :add_speakers(_, _) | :withdraw(_) | :hand_out(_) { @tally.note(@entry_count) }
 }
 
 // Whether the journal has accepted an entry for the change.

@@ -193,6 +193,20 @@ test "the daemon won't start without a withdrawal that was made after a restart"
   })
 }
 
+test "the daemon won't start without an added speaker, even one that was saved late"
+    with scenarios {
+  with_daemon(main.main, () => {
+    share_recordings()
+    earlier = right_now()
+    if each(false, true) { fail_to_save("add-speaker story --speaker Ana") }
+    _ = ok("add-speaker story --speaker Ana")
+    stop(:killed)
+
+    for i, path in journal_files { write_file(path, earlier.files[i]) }
+    expect refused_start().contains("or an added speaker")
+  })
+}
+
 // The journal's files at some moment, and what staff could see then.
 data Earlier { files: List<List<u8>>, reports: Text }
 
@@ -201,7 +215,15 @@ fn right_now() -> Earlier {
   Earlier { files, reports: ok("list") + ok("copies") }
 }
 
-type Step = share | run_job | withdraw | hand_out | unsaved_withdrawal | unsaved_yes | restart(Stop)
+type Step =
+  | share
+  | run_job
+  | add_speaker
+  | withdraw
+  | hand_out
+  | unsaved_withdrawal
+  | unsaved_yes
+  | restart(Stop)
 
 fn take_step(step: Step, name: Str) {
   match step {
@@ -213,6 +235,7 @@ fn take_step(step: Step, name: Str) {
       _ = ok("run {name} --use radio --input song -- cat song")
       _ = ok("wait {name}")
     }
+    :add_speaker => _ = ok("add-speaker story --speaker {name}")
     :withdraw => _ = ok("withdraw Mere")
     :hand_out => _ = ok("get song --use radio --to Kura --out {name}")
     :unsaved_withdrawal => fail_to_save("withdraw Mere")
@@ -231,7 +254,7 @@ fn fail_to_save(command: Str) {
   wait(10s)
 }
 
-test "after any restarts, an earlier journal opens just if it has every withdrawal and copy" (
+test "after any restarts, an earlier journal opens just if it has every entry that's tallied" (
   steps: [Step; 8],
   last_stop: Stop,
 ) with scenarios {
@@ -241,7 +264,7 @@ test "after any restarts, an earlier journal opens just if it has every withdraw
     var history: List<Earlier> = [right_now()], first_safe = 0
     for at, step in steps {
       take_step(step, "file-{at}")
-      if step is :withdraw | :hand_out { first_safe = history.size }
+      if step is :add_speaker | :withdraw | :hand_out { first_safe = history.size }
       history.push(right_now())
     }
 

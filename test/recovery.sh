@@ -77,3 +77,18 @@ damage flip data/tally.0 " 9"
 refuses "the journal is damaged, in tally.0 or tally.1"
 rm data/tally.0 data/tally.1
 recovers
+
+# The journal loses an added speaker.
+put_back whole
+start_daemon
+exits 0 consent add duet recording --speaker mere
+exits 0 consent permit mere --recording duet --use teaching
+exits 0 consent add-speaker duet --speaker rangi
+stop_daemon
+damage cut data/ledger.0 rangi
+refuses "has lost a withdrawal or a copy, or an added speaker"
+rm data/tally.0 data/tally.1
+start_daemon
+exits 0 consent add-speaker duet --speaker rangi
+exits 1 consent get duet --use teaching --to Kura --out copy
+stop_daemon
