@@ -57,6 +57,10 @@ fn Model.recordings_of(self, speaker: Str) -> List<Text> {
   @files.keys().filter(name => @files[name].origin is :recorded(speakers) and speakers.has(speaker))
 }
 
+fn Model.outputs(self) -> List<Text> {
+  @files.keys().filter(name => @files[name].origin is :made(_, _))
+}
+
 fn pick(edit rng: random.Rng, names: [Text]) -> Text { names[rng.below(names.size)] }
 
 fn pick_some(edit rng: random.Rng, names: [Text]) -> List<Text> {
@@ -169,12 +173,47 @@ fn Model.withdraw(edit self, edit rng: random.Rng, speaker: Str, recordings: [Te
     }
   }
 
-  var expected = covered.map(name => "permits {speaker} {name}"), job = 0
-  for name in @files.keys() {
-    :made(use, _) = @files[name].origin else continue
-    if not @permits(name, use) {
+  @take_back_what_lacks_permission()
+  var expected = covered.map(name => "permits {speaker} {name}")
+  for job, name in @outputs() {
+    if @files[name].is_set_aside and @comes_from(name, covered) {
+      expected.push("set aside job {job} {name}")
+    }
+  }
+
+  for id, each in @copies {
+    if each.is_recalled and @comes_from(each.name, covered) {
+      expected.push("{each.state()} copy {id + 1} {each.name}")
+    }
+  }
+
+  expect first_columns(report, 3) == expected + @near_misses(speaker, recordings, uses)
+}
+
+fn Model.add_speakers(edit self, edit rng: random.Rng, name: Str, named: [Text]) {
+  var command = "add-speaker {name}"
+  for speaker in named { command.add(" --speaker {typed(edit rng, speaker)}") }
+  :recorded(earlier) = @files[name].origin else {
+    expect run_command(command).exit_code == 1
+    return
+  }
+
+  var speakers = copy earlier
+  for speaker in named { speakers.push_unique(speaker) }
+  @files[name].origin = :recorded(speakers)
+  expect rows(command) == all_speakers
+    .filter(speaker => named.has(speaker))
+    .map(speaker => "permits | {speaker} | {name} | {@agreed_uses(speaker, name)}")
+  expect rows("show {name}")[2..]
+    == speakers.map(speaker => "speaker | {speaker} | {@agreed_uses(speaker, name)}")
+  @take_back_what_lacks_permission()
+}
+
+// This also checks that each output is now in the right folder.
+fn Model.take_back_what_lacks_permission(edit self) {
+  for job, name in @outputs() {
+    if @files[name].origin is :made(use, _) and not @permits(name, use) {
       @files[name].is_set_aside = true
-      if @comes_from(name, covered) { expected.push("set aside job {job} {name}") }
     }
 
     file = @files[name]
@@ -186,18 +225,12 @@ fn Model.withdraw(edit self, edit rng: random.Rng, speaker: Str, recordings: [Te
 
     expect read_file("data/{here}/{job}") == file.text
       and read_file("data/{not_here}/{job}") is none
-    job += 1
   }
 
   for id in 0..@copies.size {
     ModelCopy { name, use, .. } = @copies[id]
     if not @permits(name, use) { @copies[id].is_recalled = true }
-    if @copies[id].is_recalled and @comes_from(name, covered) {
-      expected.push("{@copies[id].state()} copy {id + 1} {name}")
-    }
   }
-
-  expect first_columns(report, 3) == expected + @near_misses(speaker, recordings, uses)
 }
 
 fn Model.settle(edit self, edit rng: random.Rng, note: Str) {
@@ -249,7 +282,7 @@ fn Model.compare_account(self, speaker: Str) {
     }
   }
 
-  for job, name in @files.keys().filter(name => @files[name].origin is :made(_, _)) {
+  for job, name in @outputs() {
     state = if @files[name].is_set_aside { "set aside" } else { "ready" }
     if @comes_from(name, theirs) { expected.push("{state} | job {job} | {name}") }
   }
@@ -320,12 +353,12 @@ test "any history of commands and power cuts hands out, sets aside and lists wha
     model.permit(edit rng, "hemi", ["encore"], all_uses)
     model.permit(edit rng, "mere", ["story", "duet"], all_uses)
 
-    for step in 0..48 {
+    for step in 0..54 {
       speaker = pick(edit rng, all_speakers)
       theirs = model.recordings_of(speaker)
       use = pick(edit rng, all_uses)
       names: List<Text> = [pick(edit rng, model.files.keys()), pick(edit rng, model.files.keys())]
-      match rng.below(19) {
+      match rng.below(21) {
         0..=4 => {
           recordings = theirs[rng.below(2)..]
           model.permit(edit rng, speaker, recordings, [use])
@@ -338,6 +371,7 @@ test "any history of commands and power cuts hands out, sets aside and lists wha
         }
         15 | 16 => model.settle(edit rng, "gone-{step}")
         17 => model.add(edit rng, "later-{step}", [speaker], "later {step}\n")
+        18 | 19 => model.add_speakers(edit rng, names[0], [speaker, pick(edit rng, all_speakers)])
         else => {
           power_loss()
           _ = start_daemon()
