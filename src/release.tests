@@ -125,6 +125,23 @@ fn Download.finish(edit self) -> Reply {
   @wire.receive<Reply>()
 }
 
+test "a new speaker cuts off a download" with scenarios {
+  with_daemon(main.main, () => {
+    share_recordings()
+    main_host().run_function(() => {
+      {
+        var download = Download.start("story", "teaching")
+        _ = ok("add-speaker story --speaker Ana")
+        expect download.finish() fails _
+      } catch e {
+        panic("{e}")
+      }
+    })
+
+    expect ok("copies").starts_with("recall\tcopy 1\tstory")
+  })
+}
+
 test "a withdrawal cuts off a slow client, however much it has been sent" with scenarios {
   with_daemon(main.main, () => {
     write_file("long.wav", "a".repeat(each(10, 1 << 20)))

@@ -1,5 +1,7 @@
 // Adding a speaker who was left out.
-import server/scenarios { main_host, power_loss, read_file, run_command }
+import sim
+import tasks
+import server/scenarios { main_host, power_loss, read_file, run_command, set_disk_fault, wait }
 import ./main
 import ./scene { ok, refused, rows, start_daemon, with_daemon }
 
@@ -130,4 +132,89 @@ test "a new speaker stops jobs, sets files aside and recalls copies, and leaves 
       == refused("permission for clip was withdrawn")
     expect rows("copies --open") == recalls
   })
+}
+
+test "while the disk can't save, a new speaker holds at once, but isn't acknowledged"
+    with scenarios {
+  with_daemon(main.main, () => {
+    hand_out_clip()
+    set_disk_fault(each(:full, :error))
+
+    // By the repeat he's a speaker already, but that still isn't saved.
+    for _ in 0..2 {
+      result = run_command("add-speaker a --speaker Rangi")
+      expect result.exit_code == 3 and result.stderr.contains("the addition is in force")
+    }
+
+    expect rows("list") == ["a | original | (no uses)", "clip | set aside | (no uses)"]
+    before = everything()
+
+    set_disk_fault(:ok)
+    wait(1m)
+    expect read_file("data/set-aside/0") == "he kōrero\n"
+    power_loss()
+    _ = start_daemon()
+    expect everything() == before
+  })
+}
+
+test "whatever fails, speakers are added all or none, and for good once that's acknowledged"
+    with scenarios {
+  with_daemon(main.main, () => {
+    hand_out_clip()
+    before = everything()
+    earlier = rows("show a")[2..]
+    result = simulate(() => run_command("add-speaker a --speaker Rangi --speaker Kiri"))
+    power_loss()
+    _ = start_daemon()
+    if result.exit_code != 0 and everything() == before { return }
+
+    expect rows("show a")[2..]
+      == earlier + ["speaker | rangi | (no uses)", "speaker | kiri | (no uses)"]
+    expect rows("copies") == ["recall | copy 1 | clip | teaching | Te Kura | T | U"]
+    expect read_file("data/set-aside/0") == "he kōrero\n" and read_file("data/derived/0") is none
+  })
+}
+
+test "a job that finishes as two staff add speakers releases nothing that isn't recalled"
+    with scenarios {
+  set_time_limit(120s)
+  with_daemon(main.main, () => {
+    _ = ok("add a story.wav --speaker Mere")
+    _ = ok("permit Mere --recording a --use teaching")
+    _ = ok("run clip --use teaching --input a -- cat a")
+
+    // The additions run from before the job ends until after its output has been fetched.
+    delay = 980ms + 10ms * each(0..10)
+    (first, second, fetched) = simulate(
+      only: [],
+      () => tasks.all(
+        () => add_after(delay, "Ana"),
+        () => add_after(delay, "Tama"),
+        () => {
+          _ = run_command("wait clip")
+          run_command("get clip --use teaching --to Kura --out 1")
+        },
+      ),
+    )
+
+    wait(5s)
+    was_kept = read_file("1") is not none
+    expect first == was_kept and second == was_kept and (fetched.exit_code == 0) == was_kept
+    if was_kept {
+      expect rows("copies") == ["recall | copy 1 | clip | teaching | Kura | T | U"]
+    }
+
+    expect read_file("data/derived/0") is none
+    expect rows("show a")[2..].sorted()
+      == ["speaker | ana | (no uses)", "speaker | mere | teaching", "speaker | tama | (no uses)"]
+  })
+}
+
+// Returns whether the copy was there when the command exited.
+fn add_after(delay: Duration, speaker: Str) -> Bool {
+  wait(delay)
+  _ = ok("add-speaker a --speaker {speaker}")
+  expect read_file("data/derived/0") is none
+  read_file("1") is not none
 }

@@ -59,6 +59,7 @@ def bad_requests_change_nothing():
         b'{"request":"add","name":"../x","speakers":["mere"],"size":0}',
         b'{"request":"add","name":"x","speakers":[],"size":0}',
         b'{"request":"add","name":"x","speakers":["mere"],"size":1}\nlonger than it said',
+        b'{"request":"add_speaker","recording":"story","speakers":[]}',
         b'{"request":"run","name":"x","use":"teaching","inputs":[],"command":["true"]}',
     ]:
         assert "failed" in exchange(line + b"\n"), line
@@ -144,6 +145,23 @@ def large_account():
     return account
 
 
+def many_speakers():
+    """A recording with a running job gains a crowd, and is then told of them again."""
+    ask(request="add", name="hui", speakers=["mere"], size=2, then=b'hi"whole"\n')
+    ask(request="permit", speaker="mere", recordings=["hui"], uses=["teaching"])
+    ask(request="run", name="minutes", use="teaching", inputs=["hui"], command=["sleep", "60"])
+    names = [f"guest {n}" for n in range(50_000 * SCALE)]
+    for _ in range(2):
+        report = timed("add-speaker", lambda: ask(request="add_speaker", recording="hui", speakers=names))
+        assert [line.split("\t")[1] for line in report.splitlines()] == sorted(names)
+    assert os.listdir("data/scratch") == []
+    assert "stopped\t" in consent("account", names[-1]).stdout
+
+    shown = consent("show", "hui").stdout
+    assert [line.split("\t")[1] for line in shown.splitlines()[2:]] == ["mere", *names]
+    return shown
+
+
 def unread_log_holds_nothing_up():
     daemon = start(log=subprocess.PIPE)
     try:
@@ -163,12 +181,14 @@ try:
     timed("races", withdrawals_race_with_jobs)
     timed("large ledger", large_ledger)
     account = timed("large account", large_account)
+    shown = many_speakers()
     listing = timed("list", lambda: consent("list").stdout)
     daemon.kill()
     daemon.wait()
     daemon = timed("restart", start)
     assert consent("list").stdout == listing
     assert consent("account", "kuia").stdout == account
+    assert consent("show", "hui").stdout == shown
 finally:
     daemon.terminate()
     daemon.wait()
