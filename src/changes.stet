@@ -93,6 +93,9 @@ pub fn check_fits(ledger: Ledger, change: Change) {
   claim if change is :hand_out(handout) { succeeds == ledger.permits(handout.file, handout.use) }
   claim if succeeds and change is :end_job(id, _) { not ledger.jobs[id].is_withdrawn }
 
+  // Speakers can be added to any recording, and to nothing else.
+  claim if change is :add_speakers(name, _) { succeeds == ledger.originals.has(name) }
+
   // A speaker's wishes are refused only if they name something that isn't theirs or isn't known.
   claim if change is :permit(Permission { speaker, recordings, .. }) {
     succeeds == every name in recordings { ledger.consents.speaks_in(speaker, name) }
@@ -156,6 +159,15 @@ pub fn apply(edit ledger: Ledger, change: Change, stamp: Stamp) {
 
   claim if change is :withdraw(withdrawal) {
     records_withdrawal(ledger.consents.wishes[next], withdrawal, stamp, (old ledger).consents)
+  }
+
+  // Adding speakers adds just those people, to just that recording.
+  claim if change is :add_speakers(recording, speakers) {
+    every name: Text, speaker: Text {
+      ledger.consents.speaks_in(speaker, name)
+        == ((old ledger).consents.speaks_in(speaker, name)
+          or (name == recording and speakers.has(speaker)))
+    }
   }
 
   // The other changes are recorded as they're given.

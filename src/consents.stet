@@ -153,13 +153,23 @@ pub fn Consents.add_recording(edit self, recording: Str, speakers: [Text]) {
   @speakers[recording] = speakers
 }
 
-// Those who are new go after the others, in the order given.
-pub fn Consents.add_speakers(edit self, recording: Str, named: [Text]) {
-  edit speakers = @speakers[recording]
-  var known = Set.of(speakers)
-  for speaker in named {
-    if known.add(speaker) { speakers.push(speaker) }
+// Those who are new go after the others, in the order given. Returns whether there were any.
+pub fn Consents.add_speakers(edit self, recording: Str, named: [Text]) -> Bool {
+  claim result == any speaker in named { not (old self).speaks_in(speaker, recording) }
+  claim if result {
+    every use: Text { not @permits(recording, use) }
   }
+
+  claim every name: Text, speaker: Text {
+    @speaks_in(speaker, name)
+      == ((old self).speaks_in(speaker, name) or (name == recording and named.has(speaker)))
+  }
+
+  known = Set.of(@speakers[recording])
+  newcomers = Set.of(named).keys().filter(speaker => not known.has(speaker))
+  if newcomers.is_empty() { return false }
+  @speakers[recording].append(newcomers)
+  true
 }
 
 pub fn Consents.permit(edit self, permission: Permission, stamp: Stamp) {

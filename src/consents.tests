@@ -75,7 +75,8 @@ test "each wish is kept, even a repeat, with the recordings that it covered at t
 
 test "new speakers go after the others, once each, and haven't said yes to anything" {
   var consents = agreed_to_everything()
-  consents.add_speakers("story", ["tama", "mere", "ana", "tama"])
+  expect not consents.add_speakers("story", ["mere"])
+  expect consents.add_speakers("story", ["tama", "mere", "ana", "tama"])
   expect consents.speakers["story"] == ["hēmi", "mere", "tama", "ana"]
   expect consents.speakers["song"] == ["hēmi", "mere"]
   expect not consents.permits("story", "teaching") and consents.permits("song", "teaching")

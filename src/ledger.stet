@@ -221,8 +221,29 @@ pub fn Ledger.add_recording(edit self, name: Str, speakers: [Text], content: Con
 pub fn Ledger.add_speakers(edit self, recording: Str, speakers: [Text]) {
   require @originals.has(recording)
 
-  @consents.add_speakers(recording, speakers)
-  enforce(@consents, edit @jobs, edit @copies)
+  // If anyone is new, the recording permits nothing.
+  claim every speaker in speakers {
+    (old @consents).speaks_in(speaker, recording)
+      or every use: Text { not @permits(:recording(recording), use) }
+  }
+
+  // Nothing is withdrawn or recalled without cause.
+  claim every id, job in old @jobs {
+    @jobs[id].is_withdrawn == (job.is_withdrawn or is_affected(@consents, @jobs, job))
+  }
+
+  claim every id, each in old @copies {
+    @copies[id].is_recalled
+      == (each.is_recalled or not @permits(each.handout.file, each.handout.use))
+  }
+
+  // Naming only those who already speak in it costs no job and no copy.
+  claim if every speaker in speakers { (old @consents).speaks_in(speaker, recording) } {
+    (every id, job in old @jobs { @jobs[id].is_withdrawn == job.is_withdrawn })
+      and every id, each in old @copies { @copies[id].is_recalled == each.is_recalled }
+  }
+
+  if @consents.add_speakers(recording, speakers) { enforce(@consents, edit @jobs, edit @copies) }
 }
 
 pub fn Ledger.permit(edit self, permission: Permission, stamp: Stamp) {

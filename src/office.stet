@@ -121,8 +121,10 @@ pub fn Books.commit(edit self, change: Change, user: Int?) fails Refusal | error
   // A settlement that's refused or can't be saved changes nothing.
   claim if fails and change is :settle(_, _) { identical(@ledger, old @ledger) }
 
-  // A withdrawal that isn't refused takes effect, whatever the disk does.
-  claim if change is :withdraw(_) { changes.apply called or changes.check failed _ }
+  // A withdrawal or a new speaker that isn't refused takes effect, whatever the disk does.
+  claim if change is :add_speakers(_, _) | :withdraw(_) {
+    changes.apply called or changes.check failed _
+  }
 
   // The loss of any other entry releases nothing, but these three have to be tallied once they're
   // saved.
