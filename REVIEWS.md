@@ -86,3 +86,68 @@ README.md or NOTES.md names all but the last of these. I tried each, and each co
   withdrawal exits with 0 after 20 s, and lists that copy for recall.
 - **`--use "radio, teaching"` is one use, but prints just as two do.** If anyone has permitted plain
   radio, `withdraw --use radio` then exits with 0, takes nothing back and prints no `check` line.
+
+## 2027-01-08, a second review, at 43c191c
+The code is the same, so I looked where the review above didn't, and didn't retry its bugs. I tried
+a data folder that already had files, one inside another, and bursts of real clients. These held:
+- Links in place of the data folder or originals/, each journal file missing, two daemons on one
+  socket, closed standard streams, and a file that changes during `add`.
+- Odd words in a job's command, odd names for its inputs, and an 11-minute job with its `wait`.
+- Killing the daemon under a fenced pipeline, and stopping the daemon and its job together.
+- A job that tries to share memory, or to change the daemon's limits or an original's attributes.
+- 4,500 jobs with a `wait` each, and a speaker with 30,000 recordings and 1,000 uses. Her slowest
+  command was a withdrawal that named 20,000 of them, at 6 s.
+
+### Bugs, worst first
+File `s` has "he korero", and file `k` has "he karakia".
+
+**5. The first `serve` on an existing folder deletes all that's in its scratch/, without a word.**
+
+    mkdir -p archive/scratch
+    cp s archive/scratch/interview.wav
+    consent serve --data archive
+
+- Right: it refuses the folder, or leaves the file alone. The folder has no ledger, so nothing in it
+  can be the daemon's. `--help` calls it "the folder for the recordings and the ledger", and neither
+  README.md nor NOTES.md says that it has to be new, or mentions scratch/.
+- Seen: it starts, and interview.wav is gone for good. It's deleted even if `serve` then exits with
+  3 because it can't listen. A stopped daemon's whole data folder, in archive/scratch/pilot, went
+  the same way, with its originals and ledger. The first job also overwrites an existing derived/0.
+
+**6. A burst of `add`s or `get`s fails nearly every queued job for good, and a withdrawal too.**
+Start the daemon on an empty folder under `ulimit -n 1024`, a limit that README.md gives figures
+for. File `big` has 20 MB. No client is idle or suspended.
+
+    consent add a s --speaker Mere; consent add b k --speaker Tama
+    consent permit Mere --recording a --use teaching
+    for n in $(seq 200); do consent run j$n --use teaching --input a -- sleep 1; done
+    for n in $(seq 400); do consent add r$n big --speaker Ana & done
+    consent withdraw Tama
+
+- Right: all of it succeeds, perhaps late. README.md says that 512 clients are answered at once
+  under that limit, and warns only of delay. One person's import shouldn't cost others their jobs.
+- Seen, in three runs of three: 197 to 199 of the 200 jobs are `failed`, and `wait j200` says "too
+  many files are open". The withdrawal holds, but exits with 3 for the same reason. 86 or 87 `add`s
+  fail, nearly all saying only "the connection is closed for writing".
+- With 500 `get`s of a 20 MB recording in place of the `add`s, 199 jobs failed, and a restart ran
+  none again. After that burst, `withdraw Mere` exited with 0 while a job's copy of her recording
+  was still in scratch/.
+- Under 20,000 open files, the 400 `add`s all succeed and no job fails.
+
+### More gaps for the owner to decide
+I tried each. The first two rest on NOTES.md's trust in staff.
+- **A copy that's saved in a `--tools` folder loses its restrictions.** I saved a word list made
+  from Mere's recording there, and a job on Tama's recording read it. `withdraw Mere` recalls that
+  copy, but doesn't list the job, and `get` still hands out its output with her words in it. A speech
+  model that's trained on the archive would be used in just this way.
+- **So does an output that's added back as a recording,** as a corrected transcript would be. Even
+  with Mere as its speaker, `withdraw Mere --recording a` leaves it available, with no `check` line.
+- **A `get` that's killed leaves part of the recording in a hidden file.** After a withdrawal cut off
+  a suspended `get`, and `kill -9` ended it, 114 MB stayed in `.NAME.….saving~` beside `--out`. The
+  copy is listed for recall, but staff who look for it by name will find nothing.
+- **Settling the wrong number can't be undone.** That recall leaves `copies --open` for good.
+- **A recall doesn't say which job it means, or that it's for errors.** If a failed `clip`'s errors
+  were read and the name was used again, `copies` shows one `clip` as `recall` and another as
+  `permitted`, for the same use and recipient. The recipient could destroy the wrong one.
+- **A damaged original can't be mended by adding the good file again,** under any name. That `add`
+  exits with 3, and README.md has no steps for it.
