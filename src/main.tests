@@ -1,5 +1,5 @@
-import server/scenarios { power_loss, run_command, set_disk_fault, wait }
-import ./scene { ok, refused, share_recordings, start_daemon, with_daemon }
+import server/scenarios { power_loss, read_file, run_command, set_disk_fault, wait }
+import ./scene { ok, refused, share_a, share_recordings, start_daemon, with_daemon }
 
 test "a recording permits nothing at first, and outlasts a power cut" with scenarios {
   with_daemon(main, () => {
@@ -115,5 +115,51 @@ test "an invisible character can't hide a speaker or a use from a withdrawal" wi
 
     _ = ok("withdraw Mere --use teaching")
     expect run_command("get retold --use {use} --to Kura --out a").exit_code == 1
+  })
+}
+
+// Each is the option that's repeated, and the command.
+const repeats: [(Str, Str)] = [
+  ("--use", "get a --use radio --use teaching --to Kura --out o"),
+  ("--use", "get a --use=teaching --use teaching --to Kura --out o"),
+  ("--to", "get a --use teaching --to Station --to Kura --out o"),
+  ("--out", "get a --use teaching --to Kura --out o --out p"),
+  ("--use", "errors j --use radio --use teaching --to Kura"),
+  ("--to", "errors j --use teaching --to Station --to Kura"),
+  ("--use", "run j --use radio --use teaching --input a -- cat a"),
+  ("--note", "permit Mere --recording a --use radio --note one --note two"),
+  ("--note", "withdraw Mere --note one --note two"),
+  ("--note", "settle 1 --note one --note two"),
+  ("--data", "serve --data x --data y"),
+  ("--jobs", "serve --data x --jobs 1 --jobs 1"),
+  ("--staff-group", "serve --data x --staff-group 1 --staff-group 2"),
+  ("--fence", "serve --data x --fence story.wav --fence song.wav"),
+]
+
+test "repeating an option that takes one value is mistyped, and does nothing" with scenarios {
+  with_daemon(main, () => {
+    share_a()
+    before = ok("list") + ok("copies") + ok("account Mere")
+    for (option, command) in repeats {
+      result = run_command(command)
+      expect result.exit_code == 2 and result.stderr.contains("{option} was given twice")
+    }
+
+    expect ok("list") + ok("copies") + ok("account Mere") == before
+    expect ["o", "p", "x/ledger.0", "y/ledger.0"].all(path => read_file(path) is none)
+  })
+}
+
+test "lists, switches and a job's own words can be repeated" with scenarios {
+  with_daemon(main, () => {
+    share_a()
+    expect ok("permit Mere --recording a --use radio --use film --use radio --again --again")
+      == "permits\tmere\ta\tfilm, radio, teaching\n"
+    expect ok("copies --open --open") == ""
+
+    _ = ok("run k --use teaching --input a --input a -- echo --use x --use y")
+    _ = ok("wait k")
+    _ = ok("get k --use teaching --to Kura --out o")
+    expect read_file("o") == "--use x --use y\n"
   })
 }

@@ -7,10 +7,15 @@ import server/scenarios { CommandResult, HostProcess, becomes_true, run_command,
 const recordings: [(Str, [u8])] = [("story.wav", "he kōrero\n"), ("song.wav", "he waiata\n")]
 
 // Stands in for a confined command. `cat NAME...` takes a second to print its inputs, `slow` takes
-// an hour, and `broken NAME` prints its input as an error.
+// an hour, `broken NAME` prints its input as an error, and `echo` prints its words.
 fn fake_command() -> u8 {
   words = Env.args().map(word => "{word}")
   ["confine", "--", program, ..] = words.map(word => word[..]) else panic("it's run by confine")
+  if program == "echo" {
+    Console.print(words[3..].join(" "))
+    return 0
+  }
+
   for name in words[3..] {
     text = io.read_text("./{name}") catch e { return io.report(1, "{e}") }
     if program == "broken" { return io.report(7, "can't parse {text.trim()}") }
@@ -73,4 +78,10 @@ pub fn share_recordings() {
   _ = ok("add song song.wav --speaker Hēmi")
   _ = ok("permit Mere --recording story --use research --use teaching")
   _ = ok("permit Hēmi --recording song --use radio --use teaching")
+}
+
+// Mere permits teaching for `a`, which holds the story.
+pub fn share_a() {
+  _ = ok("add a story.wav --speaker Mere")
+  _ = ok("permit Mere --recording a --use teaching")
 }
