@@ -30,6 +30,7 @@
 13. Adding a speaker drops no other speaker, and changes nobody's wishes.
 14. Once `add-speaker` has exited with 0, those people are speakers in that recording for good, and
     nothing from it is released without their yes.
+15. No option that staff typed is dropped in favor of a later one.
 
 ## Other rules
 - Anyone who can open the socket may record a family's wishes. Staff are trusted to name a

@@ -208,7 +208,7 @@ fn run_until_signal(command: Command) -> Text {
 
 fn main() -> u8 {
   system.private_file_modes()
-  command = cli.read<Command>("consent") catch e { return cli.report(e) }
+  command = cli.read<Command>("consent", reject_repeats: true) catch e { return cli.report(e) }
   io.write_stdout(run_until_signal(command)) catch e {
     return match e {
       client.Refused(refused) => io.report(1, "consent: {system.unquoted_line(refused.reason)}")
