@@ -25,18 +25,22 @@ fn fake_command() -> u8 {
   if tasks.sleep(if program == "slow" { 1h } else { 1s }) is :woke { 0 } else { 1 }
 }
 
-pub fn with_daemon(main: concurrent fn() -> u8, steps: fn()) {
+pub fn with_machine(main: concurrent fn() -> u8, steps: fn()) {
   scenarios.run(
     main,
     autostart: false,
     settings: ["CONSENT_SOCKET=socket"],
     files: recordings,
     other_programs: _ => fake_command(),
-    () => {
-      _ = start_daemon()
-      steps()
-    },
+    steps,
   )
+}
+
+pub fn with_daemon(main: concurrent fn() -> u8, steps: fn()) {
+  with_machine(main, () => {
+    _ = start_daemon()
+    steps()
+  })
 }
 
 pub fn start_daemon() -> HostProcess {
