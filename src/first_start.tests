@@ -1,8 +1,10 @@
 // The first start in a folder that already has files.
+import file_details
 import io
-import server/scenarios { main_host, read_file, run_command, write_file }
+import random
+import server/scenarios { main_host, power_loss, read_file, run_command, write_file }
 import ./main
-import ./scene { start_daemon, with_machine }
+import ./scene { share_a, start_daemon, with_machine }
 
 // The name of everything in the data folder, and what's in each file.
 fn contents() -> List<(Text, Text?)> {
@@ -10,10 +12,13 @@ fn contents() -> List<(Text, Text?)> {
   entries.map(entry => (entry.name, read_file("data/{entry.name}")))
 }
 
-fn make_folder(name: Str) {
+fn path_of(name: Str) -> Path {
   top: Path = "data"
-  path = top.inside(name) else panic("it's below the data folder")
-  main_host().run_function(() => io.make_folders(path) catch e { panic("{e}") })
+  top.inside(name) else panic("it's below the data folder")
+}
+
+fn make_folder(name: Str) {
+  main_host().run_function(() => io.make_folders(path_of(name)) catch e { panic("{e}") })
 }
 
 fn expect_refusal(place: Str) {
@@ -40,5 +45,61 @@ test "other files and empty folders are fine" with scenarios {
     make_folder("scratch")
     _ = start_daemon()
     expect read_file("data/notes.txt") == "ours"
+  })
+}
+
+const places: List<Text> = ["derived", "originals", "scratch", "set-aside"]
+
+type Thing = nothing | empty_folder | file | empty_file | link
+
+fn plant(thing: Thing, name: Str) {
+  match thing {
+    :nothing => {}
+    :empty_folder => make_folder(name)
+    :file => write_file("data/{name}", "ours")
+    :empty_file => write_file("data/{name}", "")
+    :link => {
+      make_folder(if name.has('/') { name.cut_last('/').0 } else { "." })
+      main_host().run_function(() => {
+        file_details.make_symlink("nowhere", path_of(name)) catch e { panic("{e}") }
+      })
+    }
+  }
+}
+
+test "whatever a folder holds, it's refused just for a file in the way, and no file is lost" (
+  seed: u16,
+) with scenarios {
+  set_time_limit(120s)
+  with_machine(main.main, () => {
+    var rng = random.new(seed), ours = List<Text>()
+    write_file("data/notes.txt", "ours")
+
+    // Empty files aren't a ledger.
+    for name in ["ledger.0", "ledger.1"] {
+      if rng.below(4) == 0 { write_file("data/{name}", "") }
+    }
+
+    for top in places + ["Scratch", "scratch.old", "tapes"] {
+      thing = Thing.all[rng.below(if rng.below(2) == 0 { 2 } else { Thing.all.size })]
+      name = top + ["", "/0", "/.hidden", "/1/scratch/ledger.0"][rng.below(4)]
+      plant(thing, name)
+      if thing is :file | :empty_file | :link { ours.push(name) }
+    }
+
+    if places.first_where(place => ours.any(name => name.cut('/').0 == place)) is some(place) {
+      return expect_refusal(place)
+    }
+
+    before = contents().filter(((name, _)) => ours.has(name) or name == "notes.txt")
+    _ = start_daemon()
+    share_a()
+    for command in ["run clip --use teaching --input a -- cat a", "wait clip", "withdraw Mere"] {
+      _ = run_command(command)
+    }
+
+    power_loss()
+    _ = start_daemon()
+    expect before.all(entry => contents().has(entry))
   })
 }
