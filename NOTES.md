@@ -31,6 +31,7 @@
 14. Once `add-speaker` has exited with 0, those people are speakers in that recording for good, and
     nothing from it is released without their yes.
 15. No option that staff typed is dropped in favor of a later one.
+16. The daemon never deletes or replaces a file that was in the data folder before its first start.
 
 ## Other rules
 - Anyone who can open the socket may record a family's wishes. Staff are trusted to name a
@@ -100,6 +101,7 @@
   limits a recording's size or a `wait`.
 - Stalled clients other than `wait`s aren't limited in number, so they can fill the daemon's places
   until they're dropped.
+- A folder has no ledger if ledger.0 and ledger.1 are both missing or empty.
 - The daemon won't start if its journal has a whole entry that it can't replay, since that might be
   a withdrawal.
 - It does start if damage has cost its journal only a `permit` or a settlement, since that releases

@@ -16,7 +16,7 @@ import ./protocol { Add, AddSpeaker, Get, Permit, Reply, Request, Run, Settle, W
 import ./release
 import ./runner
 import ./sandbox { Confinement }
-import ./vault { Draft, Vault }
+import ./vault { Draft, Vault, check_is_unused }
 import ./waiting { Room, Waiting }
 import ./work
 
@@ -28,6 +28,12 @@ pub fn serve(data: Path, socket: Path, options: Options) {
   // A withdrawal that a crash cut short is finished before anyone can connect.
   claim before listen(_, _) { Vault.set_aside returned _ }
 
+  // Nothing is changed in a folder until it's found to have a ledger, or no file in the way.
+  claim before io.make_private_folders(_, _) { may_be_used(data) }
+  claim before Books.open(opened) { opened == data and may_be_used(data) }
+  claim before Vault.open(opened) { opened == data and may_be_used(data) }
+
+  if not office.has_ledger(data) { check_is_unused(data) }
   io.make_private_folders(data)
   if options.confinement.exposing(io.real_path(data)) is some(folder) {
     fail error.other("jobs can read {folder}, so the data folder has to be apart from it")
@@ -50,6 +56,10 @@ pub fn serve(data: Path, socket: Path, options: Options) {
       () => keep_retrying(vault),
     )
   }
+}
+
+spec fn may_be_used(data: Path) -> Bool {
+  office.has_ledger(data) returned true or check_is_unused(data) returned _
 }
 
 // How many clients can be answered at once. Any others aren't heard until one has left. This is the

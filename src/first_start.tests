@@ -59,7 +59,7 @@ fn plant(thing: Thing, name: Str) {
     :file => write_file("data/{name}", "ours")
     :empty_file => write_file("data/{name}", "")
     :link => {
-      make_folder(if name.has('/') { name.cut_last('/').0 } else { "." })
+      if name.has('/') { make_folder(name.cut_last('/').0) }
       main_host().run_function(() => {
         file_details.make_symlink("nowhere", path_of(name)) catch e { panic("{e}") }
       })

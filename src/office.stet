@@ -2,6 +2,7 @@
 // task runs during one of its methods, so a change is checked, saved and applied in one step.
 import bytes { Bytes }
 import error
+import io
 import tasks
 import server/wal
 import ./changes { Change, Refusal }
@@ -55,6 +56,12 @@ pub type Books {
   unassigned_from: JobId = 0,
   // The disk kept a withdrawal from moving its files.
   is_set_aside_postponed: Bool = false,
+}
+
+// Whether a daemon has started in the folder. If both of the journal's files are missing or empty,
+// `Books.open` would make a new one.
+pub fn has_ledger(folder: Path) -> Bool {
+  [0, 1].any(half => io.stat("{folder}/ledger.{half}") is some(stat) and stat.size > 0)
 }
 
 // Fails if another daemon has the folder, or the journal has lost an entry that was tallied.

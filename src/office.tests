@@ -289,6 +289,11 @@ fn lost_entries(message: Str) -> Size {
   Size(noted - left)
 }
 
+const needs_a_backup: List<Text> = [
+  "the journal is damaged, in ledger.0 or ledger.1",
+  "there's no ledger, but there are files",
+]
+
 test "however the journal is damaged, the steps in README.md bring back every withdrawal" (
   seed: u16,
   damage: Damage,
@@ -321,7 +326,7 @@ test "however the journal is damaged, the steps in README.md bring back every wi
 
     daemon = start_command("serve --data data")
     if not becomes_true(1m, () => daemon.stderr().contains("listening")) {
-      to_repeat = if daemon.stderr().contains("the journal is damaged, in ledger.0 or ledger.1") {
+      to_repeat = if needs_a_backup.any(message => daemon.stderr().contains(message)) {
         for path, contents in backup { write_file(path, contents) }
         withdrawals.size
       } else {

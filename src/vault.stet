@@ -15,6 +15,22 @@ import ./ledger { Content, FileId, JobId }
 
 pub type Vault { top: Path }
 
+const places: List<Text> = ["derived", "originals", "scratch", "set-aside"]
+
+// For a folder with no ledger, where any file in those places is someone else's.
+pub fn check_is_unused(top: Path) {
+  taken = places.filter(place => has_a_file("{top}/{place}"))
+  if taken.is_empty() { return }
+  named = system.unquoted_line(taken.map(place => "{top.display()}/{place}").join(" and "))
+  fail error.other("there's no ledger, but there are files where the daemon keeps its own: {named}")
+}
+
+// Anything but a folder counts as a file, even a link.
+fn has_a_file(path: Path) -> Bool {
+  stat = io.stat_no_follow(path) else return false
+  stat.kind is not :folder or io.walk(path, _ => true).any(entry => entry.stat.kind is not :folder)
+}
+
 // Call this only while holding the ledger's lock, since it clears away an earlier run's work.
 pub fn Vault.open(top: Path) -> Vault {
   remove_scratch("{top}/scratch")

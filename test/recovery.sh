@@ -73,6 +73,12 @@ put_back backup
 recovers tama ana
 
 put_back whole
+rm data/ledger.0 data/ledger.1
+refuses "there's no ledger, but there are files"
+put_back backup
+recovers tama ana
+
+put_back whole
 damage flip data/tally.0 " 9"
 refuses "the journal is damaged, in tally.0 or tally.1"
 rm data/tally.0 data/tally.1
