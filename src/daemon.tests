@@ -8,11 +8,7 @@ import server/scenarios {
   main_host, power_loss, read_file, remove_file, run_command, set_disk_fault, wait, write_file,
 }
 import ./main
-import ./scene { ok, refused, share_recordings, start_daemon, with_daemon }
-
-fn files_in(folder: Str) -> Text {
-  main_host().run_function(() => io.list_names("data/{folder}").join(" ") catch e { panic("{e}") })
-}
+import ./scene { files_in, ok, refused, share_recordings, start_daemon, with_daemon }
 
 test "a withdrawal stops jobs, sets files aside and lists copies, and leaves the rest"
     with scenarios {

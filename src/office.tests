@@ -1,12 +1,14 @@
 import codec
 import random
 import server/scenarios {
-  becomes_true, main_host, power_loss, read_file_bytes, remove_file, run_command, set_disk_fault,
-  start_command, wait, write_file,
+  becomes_true, main_host, power_loss, read_file, read_file_bytes, remove_file, run_command,
+  set_disk_fault, start_command, wait, write_file,
 }
 import ./consents { Withdrawal }
 import ./main
-import ./scene { ok, refused_for_wish, share_recordings, start_daemon, with_daemon }
+import ./scene {
+  files_in, ok, refused_for_wish, rows, share_a, share_recordings, start_daemon, with_daemon,
+}
 
 // Skipping the entry would be unsafe, since it might be a withdrawal.
 test "the daemon won't start from a journal with an entry that it can't replay" with scenarios {
@@ -202,7 +204,7 @@ test "the daemon won't start without an added speaker, even one that was saved l
     _ = ok("add-speaker story --speaker Ana")
     stop(:killed)
 
-    for i, path in journal_files { write_file(path, earlier.files[i]) }
+    earlier.put_back()
     expect refused_start().contains("or an added speaker")
   })
 }
@@ -213,6 +215,11 @@ data Earlier { files: List<List<u8>>, reports: Text }
 fn right_now() -> Earlier {
   files = journal_files.map(path => read_file_bytes(path) else panic("the daemon made it"))
   Earlier { files, reports: ok("list") + ok("copies") }
+}
+
+// The journal loses all that came after that moment.
+fn Earlier.put_back(self) {
+  for i, path in journal_files { write_file(path, @files[i]) }
 }
 
 type Step =
@@ -270,7 +277,7 @@ test "after any restarts, an earlier journal opens just if it has every entry th
 
     stop(last_stop)
     for at, earlier in history {
-      for i, path in journal_files { write_file(path, earlier.files[i]) }
+      earlier.put_back()
       if at < first_safe {
         expect refused_start().contains("has lost a withdrawal or a copy")
       } else {
@@ -345,5 +352,88 @@ test "however the journal is damaged, the steps in README.md bring back every wi
     for (_, recording, use) in wishes {
       expect run_command("get {recording} --use {use} --to Kura --out copy").exit_code == 1
     }
+  })
+}
+
+// Returns what the daemon logged.
+fn start_without_tally() -> Text {
+  for path in tally_files { remove_file(path) }
+  start_daemon().stderr()
+}
+
+fn make(name: Str, input: Str, command: Str) {
+  _ = ok("run {name} --use teaching --input {input} -- {command}")
+  _ = ok("wait {name}")
+}
+
+// What each of the folder's files holds, by name.
+fn texts_in(folder: Str) -> Map<Text, Text> {
+  var texts = Map<Text, Text>()
+  for name in files_in(folder).words() {
+    texts[name] = read_file("data/{folder}/{name}") else panic("it was listed")
+  }
+
+  texts
+}
+
+test "a journal that lost a job and a recording is refused, and then the output is set aside"
+    with scenarios {
+  with_daemon(main.main, () => {
+    share_a()
+    earlier = right_now()
+    make("clip", "a", "cat a")
+    _ = ok("add b song.wav --speaker Tama")
+    stop(:asked)
+
+    earlier.put_back()
+    expect refused_start().contains("has only 2 of its 5 entries")
+    log = start_without_tally()
+    expect log.cut_text("listening").0.contains("set aside derived/0 as set-aside/0")
+    expect files_in("derived") == "" and texts_in("set-aside").values() == ["he kōrero\n"]
+    expect rows("list") == ["a | original | teaching"]
+  })
+}
+
+test "a job that reuses a lost one's number doesn't replace its file in set-aside/" with scenarios {
+  with_daemon(main.main, () => {
+    share_a()
+    earlier = right_now()
+    make("clip", "a", "cat a")
+    _ = ok("withdraw Mere")
+    stop(:asked)
+
+    earlier.put_back()
+    _ = start_without_tally()
+    _ = ok("withdraw Mere")
+    _ = ok("add b song.wav --speaker Tama")
+    _ = ok("permit Tama --recording b --use teaching")
+    make("two", "b", "cat b")
+    _ = ok("withdraw Tama")
+
+    expected = Map<Text, Text>.of_pairs([("0", "he kōrero\n"), ("0.2", "he waiata\n")])
+    expect texts_in("set-aside") == expected
+    stop(each(Stop.all))
+    _ = start_daemon()
+    expect texts_in("set-aside") == expected
+  })
+}
+
+test "nor does a job that runs again replace its own earlier output there" with scenarios {
+  with_daemon(main.main, () => {
+    share_a()
+    _ = ok("run clip --use teaching --input a -- date")
+    earlier = right_now()
+    _ = ok("wait clip")
+    _ = ok("withdraw Mere")
+    first = read_file("data/set-aside/0")
+    stop(:asked)
+
+    earlier.put_back()
+    _ = start_without_tally()
+    _ = ok("wait clip")
+    second = read_file("data/derived/0")
+    _ = ok("withdraw Mere")
+    expect files_in("derived") == "" and files_in("set-aside") == "0 0.2" and first != second
+    expect read_file("data/set-aside/0") == first and read_file("data/set-aside/0.2") == second
   })
 }

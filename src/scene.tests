@@ -2,15 +2,16 @@
 import io
 import tasks
 import time
-import server/scenarios { CommandResult, HostProcess, becomes_true, run_command, start_command }
+import server/scenarios { CommandResult, HostProcess, becomes_true, main_host, run_command, start_command }
 
 const recordings: [(Str, [u8])] = [("story.wav", "he kōrero\n"), ("song.wav", "he waiata\n")]
 
 // Stands in for a confined command. `cat NAME...` takes a second to print its inputs, `slow` takes
-// an hour, `broken NAME` prints its input as an error, and `echo` prints its words.
+// an hour, `broken NAME` prints its input as an error, `echo` prints its words, and `date` the time.
 fn fake_command() -> u8 {
   words = Env.args().map(word => "{word}")
   ["confine", "--", program, ..] = words.map(word => word[..]) else panic("it's run by confine")
+  if program == "date" { Console.print("{Clock.now()}") }
   if program == "echo" {
     Console.print(words[3..].join(" "))
     return 0
@@ -64,6 +65,10 @@ pub fn rows(arguments: Str) -> List<Text> {
 fn masked(column: Str) -> Text {
   if column.strip_prefix("user ") is some(id) and id.to_int() is not none { return "U" }
   if time.parse(column) is not none { "T" } else { column }
+}
+
+pub fn files_in(folder: Str) -> Text {
+  main_host().run_function(() => io.list_names("data/{folder}").join(" ") catch e { panic("{e}") })
 }
 
 pub fn refused(reason: Str) -> CommandResult {
