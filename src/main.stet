@@ -16,6 +16,7 @@ import ./office
 import ./protocol { Labels, Named, Names, Numbers, Words }
 import ./runner
 import ./sandbox
+import ./vault
 
 // Nothing in the program adds a speaker, gives or takes permission, or settles a copy, except a
 // request that asks for just that.
@@ -41,6 +42,11 @@ claim never uses ledger.Ledger.submit except [changes.apply]
 claim never uses ledger.Ledger.end_job except [changes.apply]
 claim never uses ledger.Ledger.hand_out except [changes.apply]
 claim never uses ledger.Ledger.settle except [changes.apply]
+
+// Only a job's own output is moved over another file, and only work in progress is removed.
+claim never uses io.rename except [vault.Vault.keep_output]
+claim never uses io.remove
+claim never uses io.remove_tree except [vault.Vault.open, vault.Vault.with_scratch]
 
 // Processes recordings for the uses that their speakers permit.
 type Command =

@@ -133,9 +133,9 @@ pub fn Books.commit(edit self, change: Change, user: Int?) fails Refusal | error
     changes.apply called or changes.check failed _
   }
 
-  // The loss of any other entry releases nothing, but these three have to be tallied once they're
-  // saved.
-  claim if succeeds and change is :add_speakers(_, _) | :withdraw(_) | :hand_out(_) {
+  // Every change is tallied once it's saved, but for those whose loss releases nothing and costs no
+  // work. A job whose end is lost runs again.
+  claim if succeeds and change is not :permit(_) | :settle(_, _) | :end_job(_, _) {
     Tally.note(entries: @entry_count) returned _
   }
 

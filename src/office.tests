@@ -271,7 +271,7 @@ test "after any restarts, an earlier journal opens just if it has every entry th
     var history: List<Earlier> = [right_now()], first_safe = 0
     for at, step in steps {
       take_step(step, "file-{at}")
-      if step is :add_speaker | :withdraw | :hand_out { first_safe = history.size }
+      if step is :share | :run_job | :add_speaker | :withdraw | :hand_out { first_safe = history.size }
       history.push(right_now())
     }
 
@@ -435,5 +435,49 @@ test "nor does a job that runs again replace its own earlier output there" with 
     _ = ok("withdraw Mere")
     expect files_in("derived") == "" and files_in("set-aside") == "0 0.2" and first != second
     expect read_file("data/set-aside/0") == first and read_file("data/set-aside/0.2") == second
+  })
+}
+
+test "however often the journal loses its end, no output is lost or escapes a withdrawal" (
+  seed: u16,
+) with scenarios {
+  set_time_limit(120s)
+  with_daemon(main.main, () => {
+    share_a()
+    var rng = random.new(seed), history: List<Earlier> = [right_now()]
+    var made = List<Text>(), set_aside = Map<Text, Text>(), last_withdrawal = 0
+    for step in 0..12 {
+      match rng.below(4) {
+        0 | 1 => {
+          _ = ok("permit Mere --recording a --use teaching --again")
+          made.push("clip-{step}\n")
+          make("clip-{step}", "a", "echo clip-{step}")
+        }
+        2 => {
+          _ = ok("withdraw Mere")
+          last_withdrawal = history.size
+        }
+        else => {
+          stop(Stop.all[rng.below(Stop.all.size)])
+          history.truncate(rng.below(history.size) + 1)
+          history[history.size - 1].put_back()
+          _ = start_without_tally()
+
+          // README.md says to repeat a withdrawal that was lost.
+          if last_withdrawal >= history.size {
+            _ = ok("withdraw Mere")
+            last_withdrawal = history.size
+          }
+        }
+      }
+
+      history.push(right_now())
+      (derived, now) = (texts_in("derived").values(), texts_in("set-aside"))
+      ready = rows("list").filter_map(row => row.strip_suffix(" | ready | teaching"))
+      expect derived.sorted() == ready.map(name => "{name}\n").sorted()
+      expect (derived + now.values()).sorted() == made.sorted()
+      expect set_aside.all((name, text) => now.get(name) == text)
+      set_aside = now
+    }
   })
 }

@@ -108,6 +108,9 @@ pub fn Vault.keep_output(self, id: JobId, draft: Draft) { io.rename(draft.path, 
 
 // Moves every withdrawn job's file out of derived/, so it also finishes an interrupted call's work.
 pub fn Vault.set_aside(self, is_withdrawn: fn(JobId) -> Bool) {
+  // It can't replace or remove a file.
+  claim never uses files except [files.read, io.rename_new, io.sync]
+
   for name in io.list_names("{@top}/derived") {
     id = Size.of(name.to_int() else continue) else continue
     if not is_withdrawn(id) { continue }
