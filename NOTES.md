@@ -31,7 +31,8 @@
 14. Once `add-speaker` has exited with 0, those people are speakers in that recording for good, and
     nothing from it is released without their yes.
 15. No option that staff typed is dropped in favor of a later one.
-16. The daemon never deletes or replaces a file that was in the data folder before its first start.
+16. The daemon never deletes or replaces a file that's set aside, or one that was in the data folder
+    before its first start.
 
 ## Other rules
 - Anyone who can open the socket may record a family's wishes. Staff are trusted to name a
@@ -86,8 +87,7 @@
 - A settlement is acknowledged only once it's saved, and one that the disk can't save changes
   nothing. If the disk can't even erase the failed write, and the daemon is restarted before it can,
   that settlement may then be there. So may a `permit` that failed in that way.
-- Files that are set aside move to set-aside/ in the data folder, under their job's number. They're
-  never deleted, and no command gives them out.
+- No command gives out a file that's set aside.
 - A failed command's errors may quote a recording. So their last 64 KiB are kept under the job's
   restrictions, and reading them counts as a copy. A successful command's errors are discarded.
 - A job's inputs have to be ready when it's submitted. Jobs start in order, two at a time unless

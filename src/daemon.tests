@@ -1,6 +1,6 @@
 // What a withdrawal does, whatever else is going on.
 import codec
-import io
+import file_details
 import sha256
 import sim
 import tasks
@@ -119,20 +119,36 @@ test "a withdrawal that the disk interrupted is finished once it recovers, thoug
   })
 }
 
+fn set_mode(path: Path, mode: Int) {
+  main_host().run_function(() => file_details.chmod(path, mode) catch e { panic("{e}") })
+}
+
 test "a withdrawal whose files can't be moved isn't acknowledged, and they move when they can"
     with scenarios {
   with_daemon(main.main, () => {
     make_clip()
-    write_file("data/set-aside/0/in the way", "")
+    set_mode("data/set-aside", 0o500)
     result = run_command("withdraw Mere")
     expect result.exit_code == 3 and result.stderr.contains("its files aren't set aside yet")
     expect run_command("get clip --use teaching --to Kura --out a")
       == refused("permission for clip was withdrawn")
     wait(12s)
 
-    main_host().run_function(() => io.remove_tree("data/set-aside/0") catch e { panic("{e}") })
+    set_mode("data/set-aside", 0o700)
     wait(1m)
     expect read_file("data/set-aside/0") == "he kōrero\n" and files_in("derived") == ""
+  })
+}
+
+test "a file whose name is taken in set-aside/ gets the first that's free" with scenarios {
+  with_daemon(main.main, () => {
+    make_clip()
+    write_file("data/set-aside/0/in the way", "")
+    write_file("data/set-aside/0.2", "earlier")
+    _ = simulate(only: [], () => tasks.all(() => ok("withdraw Mere"), () => ok("withdraw Mere")))
+    expect files_in("set-aside") == "0 0.2 0.3" and files_in("derived") == ""
+    expect read_file("data/set-aside/0.2") == "earlier"
+    expect read_file("data/set-aside/0.3") == "he kōrero\n"
   })
 }
 

@@ -271,7 +271,10 @@ test "after any restarts, an earlier journal opens just if it has every entry th
     var history: List<Earlier> = [right_now()], first_safe = 0
     for at, step in steps {
       take_step(step, "file-{at}")
-      if step is :share | :run_job | :add_speaker | :withdraw | :hand_out { first_safe = history.size }
+      if step is :share | :run_job | :add_speaker | :withdraw | :hand_out {
+        first_safe = history.size
+      }
+
       history.push(right_now())
     }
 

@@ -2,12 +2,15 @@
 import io
 import tasks
 import time
-import server/scenarios { CommandResult, HostProcess, becomes_true, main_host, run_command, start_command }
+import server/scenarios {
+  CommandResult, HostProcess, becomes_true, main_host, run_command, start_command,
+}
 
 const recordings: [(Str, [u8])] = [("story.wav", "he kōrero\n"), ("song.wav", "he waiata\n")]
 
 // Stands in for a confined command. `cat NAME...` takes a second to print its inputs, `slow` takes
-// an hour, `broken NAME` prints its input as an error, `echo` prints its words, and `date` the time.
+// an hour, `broken NAME` prints its input as an error, `echo` prints its words, and `date` the
+// time.
 fn fake_command() -> u8 {
   words = Env.args().map(word => "{word}")
   ["confine", "--", program, ..] = words.map(word => word[..]) else panic("it's run by confine")

@@ -2,7 +2,7 @@
 //
 //     originals/SHA256   a recording, which is written once and then only read
 //     derived/JOB        what a job made
-//     set-aside/JOB      the same, once its permission has been withdrawn
+//     set-aside/JOB      the same, once its permission has been withdrawn, or JOB.2 if that's taken
 //     scratch/           work in progress, which doesn't outlast the daemon
 import codec
 import error
@@ -116,17 +116,31 @@ pub fn Vault.set_aside(self, is_withdrawn: fn(JobId) -> Bool) {
     if not is_withdrawn(id) { continue }
 
     // Another withdrawal may have just moved it.
-    io.rename(
-      @derived(id),
-      "{@top}/set-aside/{id}",
-      durable: false,
-    ) catch io.Error { reason: :missing, .. } {
+    _ = @move_aside(id) catch io.Error { reason: :missing, .. } {
       if io.exists(@derived(id)) { fail io.error("{@top}/set-aside", :missing) }
     }
   }
 
   io.sync("{@top}/set-aside")
   io.sync("{@top}/derived")
+}
+
+// Returns the file's new name. Its job's number may be taken, if the journal once lost its end.
+fn Vault.move_aside(self, id: JobId) -> Text {
+  var attempt = 1
+  loop {
+    name = if attempt == 1 { "{id}" } else { "{id}.{attempt}" }
+    attempt += 1
+    io.rename_new(
+      @derived(id),
+      "{@top}/set-aside/{name}",
+      durable: false,
+    ) catch io.Error { reason: :exists, .. } {
+      continue
+    }
+
+    return name
+  }
 }
 
 fn Vault.derived(self, id: JobId) -> Path { "{@top}/derived/{id}" }
