@@ -93,7 +93,8 @@
 - A job's inputs have to be ready when it's submitted. Jobs start in order, two at a time unless
   `--jobs` says otherwise, with no limit on their time, memory or output.
 - A job's folder is removed when it ends, or if the disk fails then, at the next start.
-- A job that's interrupted when the daemon stops is run again when it starts.
+- A job that's interrupted when the daemon stops is run again when it starts. So is one whose end
+  the journal has lost. Its new output replaces any earlier one that wasn't set aside.
 - The name of a job that failed or was stopped can be used again. No other name can.
 - `get` refuses to replace a file, and saves the copy so that only its user can read it.
 - A `wait` for which there's no room exits at once with 3, and leaves its job alone.

@@ -25,8 +25,11 @@ pub data Options { staff_group: Int?, max_running: Size, confinement: Confinemen
 
 // Serves until the task is canceled.
 pub fn serve(data: Path, socket: Path, options: Options) {
-  // A withdrawal that a crash cut short is finished before anyone can connect.
-  claim before listen(_, _) { Vault.set_aside returned _ }
+  // Before anyone can connect, a withdrawal that a crash cut short is finished, and the outputs of
+  // lost jobs are set aside.
+  claim before listen(_, _) {
+    Vault.set_aside returned _ and Vault.set_aside_unknown returned _
+  }
 
   // Nothing is changed in a folder until it's found to have a ledger, or no file in the way.
   claim before io.make_private_folders(_, _) { may_be_used(data) }
@@ -42,6 +45,7 @@ pub fn serve(data: Path, socket: Path, options: Options) {
   max_clients = clients_that_fit()
   with Office = Books.open(data), Waiting = Room.new(max_clients) {
     vault = Vault.open(data)
+    vault.set_aside_unknown(id => Office.has_job(id))
     vault.set_aside(id => Office.is_withdrawn(id))
     _serving = serving.begin()  // A log line that isn't read in time is dropped from here on.
     listener = listen(socket, options.staff_group)

@@ -2,9 +2,9 @@
 import file_details
 import io
 import random
-import server/scenarios { main_host, power_loss, read_file, run_command, write_file }
+import server/scenarios { main_host, power_loss, read_file, write_file }
 import ./main
-import ./scene { share_a, start_daemon, with_machine }
+import ./scene { ok, share_a, start_daemon, with_machine }
 
 // The name of everything in the data folder, and what's in each file.
 fn contents() -> List<(Text, Text?)> {
@@ -62,6 +62,7 @@ fn plant(thing: Thing, name: Str) {
       if name.has('/') { make_folder(name.cut_last('/').0) }
       main_host().run_function(() => {
         file_details.make_symlink("nowhere", path_of(name)) catch e { panic("{e}") }
+        io.sync_parent(path_of(name)) catch e { panic("{e}") }
       })
     }
   }
@@ -95,7 +96,7 @@ test "whatever a folder holds, it's refused just for a file in the way, and no f
     _ = start_daemon()
     share_a()
     for command in ["run clip --use teaching --input a -- cat a", "wait clip", "withdraw Mere"] {
-      _ = run_command(command)
+      _ = ok(command)
     }
 
     power_loss()

@@ -35,6 +35,7 @@ pub shared port Office = Books {
   check_made,
   hand_out,
   next_job,
+  has_job,
   is_withdrawn,
   begin,
   finish,
@@ -261,6 +262,8 @@ pub fn Books.next_job(edit self) -> Assignment? {
 
   none
 }
+
+pub fn Books.has_job(self, id: JobId) -> Bool { id < @ledger.jobs.size }
 
 pub fn Books.is_withdrawn(self, id: JobId) -> Bool {
   @ledger.jobs.get(id) is some(job) and job.is_withdrawn

@@ -484,3 +484,28 @@ test "however often the journal loses its end, no output is lost or escapes a wi
     }
   })
 }
+
+test "whatever fails during a start, a lost job's output is set aside, and nothing else is"
+    with scenarios {
+  with_daemon(main.main, () => {
+    share_a()
+    make("kept", "a", "echo kept")
+    stop(:asked)
+    write_file("data/derived/1", "lost")
+    write_file("data/derived/01", "not an output")
+    write_file("data/set-aside/1", "earlier")
+
+    simulate(() => {
+      _ = start_command("serve --data data")
+      wait(1s)
+    })
+
+    power_loss()
+    _ = start_daemon()
+    expect files_in("derived") == "0 01"
+
+    // A power cut during the move can leave the file under both names, and then it moves again.
+    moved = texts_in("set-aside").values()
+    expect moved == ["earlier", "lost"] or moved == ["earlier", "lost", "lost"]
+  })
+}

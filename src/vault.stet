@@ -111,8 +111,7 @@ pub fn Vault.set_aside(self, is_withdrawn: fn(JobId) -> Bool) {
   // It can't replace or remove a file.
   claim never uses files except [files.read, io.rename_new, io.sync]
 
-  for name in io.list_names("{@top}/derived") {
-    id = Size.of(name.to_int() else continue) else continue
+  for id in @outputs() {
     if not is_withdrawn(id) { continue }
 
     // Another withdrawal may have just moved it.
@@ -121,6 +120,32 @@ pub fn Vault.set_aside(self, is_withdrawn: fn(JobId) -> Bool) {
     }
   }
 
+  @sync_moves()
+}
+
+// No withdrawal could find the output of a job that the journal has lost, and a new job with that
+// number would replace it.
+pub fn Vault.set_aside_unknown(self, is_known: fn(JobId) -> Bool) {
+  claim never uses files except [files.read, io.rename_new, io.sync]
+
+  for id in @outputs() {
+    if is_known(id) { continue }
+    name = @move_aside(id)
+    Log.line("set aside derived/{id} as set-aside/{name}, since the ledger has no such job")
+  }
+
+  @sync_moves()
+}
+
+// The jobs that have a file in derived/.
+fn Vault.outputs(self) -> List<JobId> {
+  io.list_names("{@top}/derived").filter_map(name => {
+    id = try Size.of(try name.to_int())
+    if name == "{id}" { id } else { none }
+  })
+}
+
+fn Vault.sync_moves(self) {
   io.sync("{@top}/set-aside")
   io.sync("{@top}/derived")
 }
