@@ -20,8 +20,8 @@
 6. A job gets no recording but those that it named.
 7. No number of waiting clients keeps a withdrawal from being heard.
 8. A withdrawal lists every alike yes that it leaves, and takes none of them back.
-9. A daemon that starts has every withdrawal and added speaker that it acknowledged, however often
-   it was restarted before, unless its tally was lost or a backup restored.
+9. A daemon that starts has every withdrawal, added speaker, recording and job that it acknowledged,
+   however often it was restarted before, unless its tally was lost or a backup restored.
 10. An account shows every acknowledged wish of its speaker, just as it was recorded. Taken in
     order, its wishes give exactly what the speaker permits today.
 11. No yes that a withdrawal covered is given again without `--again`.
@@ -93,8 +93,8 @@
 - A job's inputs have to be ready when it's submitted. Jobs start in order, two at a time unless
   `--jobs` says otherwise, with no limit on their time, memory or output.
 - A job's folder is removed when it ends, or if the disk fails then, at the next start.
-- A job that's interrupted when the daemon stops is run again when it starts. So is one whose end
-  the journal has lost. Its new output replaces any earlier one that wasn't set aside.
+- A job that's interrupted when the daemon stops is run again when it starts. Its new output
+  replaces any earlier one that wasn't set aside.
 - The name of a job that failed or was stopped can be used again. No other name can.
 - `get` refuses to replace a file, and saves the copy so that only its user can read it.
 - A `wait` for which there's no room exits at once with 3, and leaves its job alone.
@@ -105,8 +105,9 @@
 - A folder has no ledger if ledger.0 and ledger.1 are both missing or empty.
 - The daemon won't start if its journal has a whole entry that it can't replay, since that might be
   a withdrawal.
-- It does start if damage has cost its journal only a `permit` or a settlement, since that releases
-  nothing. Despite rule 10, the account then lacks that wish, whose number goes to the next one.
-  That copy is open again.
+- It does start if damage has cost its journal only a `permit`, a settlement or a job's end, since
+  that releases nothing. Despite rule 10, the account then lacks that wish, whose number goes to the
+  next one. That copy is open again, and that job runs again, even if it was canceled.
+- An `add` or a `run` that's saved but can't be tallied exits with 3, though it has taken effect.
 - Log lines that nobody reads in time are dropped, so that they can't hold up a withdrawal.
 - The daemon exits if saving one change hangs for some 30 seconds.

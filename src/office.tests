@@ -209,6 +209,18 @@ test "the daemon won't start without an added speaker, even one that was saved l
   })
 }
 
+test "the daemon won't start without its latest recording or job" with scenarios {
+  with_daemon(main.main, () => {
+    share_a()
+    earlier = right_now()
+    _ = ok(each("add b song.wav --speaker Tama", "run clip --use teaching --input a -- slow"))
+    stop(each(Stop.all))
+
+    earlier.put_back()
+    expect refused_start().contains("has only 2 of its 3 entries")
+  })
+}
+
 // The journal's files at some moment, and what staff could see then.
 data Earlier { files: List<List<u8>>, reports: Text }
 

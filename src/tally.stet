@@ -1,6 +1,6 @@
-// How many entries the journal had at the latest withdrawal, copy or added speaker. A journal that
-// has lost its end looks just like one whose last write was torn by a power cut, so this is kept in
-// files of its own.
+// How many entries the journal had at the latest one that mustn't be lost. A journal that has lost
+// its end looks just like one whose last write was torn by a power cut, so this is kept in files of
+// its own.
 import error
 import server/wal
 
@@ -15,7 +15,7 @@ pub fn Tally.open(folder: Path, replayed: Int) -> Tally {
   })
 
   if replayed < noted {
-    lost: LogLine = "a withdrawal or a copy, or an added speaker"
+    lost: LogLine = "a withdrawal or a copy, or an added speaker, recording or job"
     fail error.other("the ledger has only {replayed} of its {noted} entries, and has lost {lost}")
   }
 

@@ -98,3 +98,18 @@ start_daemon
 exits 0 consent add-speaker duet --speaker rangi
 exits 1 consent get duet --use teaching --to Kura --out copy
 stop_daemon
+
+# The journal loses a finished job and a recording.
+put_back whole
+start_daemon
+exits 0 consent permit mere --recording mere --use teaching --again
+exits 0 consent run clip --use teaching --input mere -- cat mere
+exits 0 consent wait clip
+exits 0 consent add later recording --speaker tama
+stop_daemon
+damage cut data/ledger.0 clip
+refuses "or an added speaker, recording or job"
+rm data/tally.0 data/tally.1
+recovers mere
+test -z "$(ls data/derived)"
+test "$(cat data/set-aside/0)" = mere
