@@ -3,12 +3,17 @@
 
 slow/bursts.sh runs this with FULL=1, for larger files and more jobs."""
 import collections
+import concurrent.futures
 import contextlib
+import json
 import os
+import random
 import resource
 import signal
+import socket
 import subprocess
 import tempfile
+import threading
 import time
 
 PROGRAM = os.environ["PROGRAM"]
@@ -23,11 +28,12 @@ def consent(*words):
 
 
 @contextlib.contextmanager
-def serving(open_files, size):
+def serving(open_files, size, jobs=2, memory="2G"):
     """Mere speaks in `a`, Tama in `b`, and Ana in `c`, which has `size` bytes."""
     with tempfile.TemporaryDirectory(dir=".") as folder, contextlib.chdir(folder):
         daemon = subprocess.Popen(
-            [PROGRAM, "serve", "--data", "data"],
+            [PROGRAM, "serve", "--data", "data", "--jobs", str(jobs)],
+            env={**os.environ, "STET_MEMORY": memory},
             stderr=open("log", "w"),
             preexec_fn=lambda: resource.setrlimit(resource.RLIMIT_NOFILE, (open_files, open_files)),
         )
@@ -35,7 +41,8 @@ def serving(open_files, size):
             while "listening" not in open("log").read():
                 assert daemon.poll() is None, open("log").read()
                 time.sleep(0.02)
-            for name, speaker, text in [("a", "Mere", b"he korero"), ("b", "Tama", b"he karakia"), ("c", "Ana", os.urandom(size))]:
+            texts = [b"he korero", b"he karakia", os.urandom(size)]
+            for name, speaker, text in zip("abc", ["Mere", "Tama", "Ana"], texts):
                 with open(name, "wb") as file:
                     file.write(text)
                 consent("add", name, name, "--speaker", speaker)
@@ -48,12 +55,13 @@ def serving(open_files, size):
 
 
 @contextlib.contextmanager
-def at_once(daemon, commands):
+def at_once(daemon, commands, pause=0):
     """Holds the daemon until all of the clients have started, and checks that they all succeed."""
     daemon.send_signal(signal.SIGSTOP)
     errors = open("errors", "a")
     clients = [subprocess.Popen([PROGRAM, *words], stdout=subprocess.DEVNULL, stderr=errors) for words in commands]
     try:
+        time.sleep(pause)
         daemon.send_signal(signal.SIGCONT)
         yield
         codes = collections.Counter(client.wait(300) for client in clients)
@@ -92,6 +100,87 @@ def an_import_fails_nothing(command, count, speaker):
         assert "\tfailed\t" not in consent("list")
 
 
+def connect(**request):
+    connection = socket.socket(socket.AF_UNIX)
+    connection.connect("socket")
+    connection.settimeout(300)
+    connection.sendall(json.dumps(request).encode() + b"\n")
+    return connection
+
+
+def converse(kind, n, text, go):
+    """A client with no process of its own. A transfer stalls halfway until `go` is set."""
+    request = {
+        "add": {"name": f"tape-{n}", "speakers": ["Ana"], "size": len(text)},
+        "get": {"name": "c", "use": "teaching", "recipient": "Kura"},
+        "run": {"name": f"more-{n}", "use": "teaching", "inputs": ["c"], "command": ["true"]},
+        "withdraw": {"speaker": "Tama"},
+    }[kind]
+    with connect(request=kind, **request) as connection, connection.makefile("rb") as replies:
+        reply = json.loads(replies.readline())
+        if reply == "ready":
+            connection.sendall(memoryview(text)[: len(text) // 2])
+            go.wait()
+            connection.sendall(memoryview(text)[len(text) // 2 :])
+        elif "sending" in reply:
+            go.wait()
+            assert replies.read(len(text)) == text
+        else:
+            return reply
+        connection.sendall(b'"whole"\n')
+        return json.loads(replies.readline())
+
+
+def any_crowd_is_served(seed, open_files, memory, room):
+    """Draws --jobs, how much of the room for waits is taken, and what the crowd asks for."""
+    rng = random.Random(seed)
+    jobs, waits = rng.choice([1, 2, 20, 1000]), rng.choice([0, room // 2, room - 1])
+    weights = rng.choice([(20, 0, 1, 1), (0, 20, 1, 1), (5, 5, 1, 1), (5, 5, 0, 20)])
+    kinds = rng.choices(["add", "get", "run", "withdraw"], weights, k=room * 5 // 2)
+    print(f"seed {seed}: {open_files} open files, {memory}, {jobs} jobs, {waits} waits, {weights}")
+
+    with serving(open_files, 400_000, jobs, memory), contextlib.ExitStack() as stack:
+        names = queue_jobs(min(6 * jobs, 100), "0.3")
+        consent("run", "long", "--use", "teaching", "--input", "a", "--", "sleep", "300")
+        waiting = [stack.enter_context(connect(request="wait", name="long")) for _ in range(waits)]
+
+        text, go = open("c", "rb").read(), threading.Event()
+        with concurrent.futures.ThreadPoolExecutor(len(kinds)) as pool:
+            replies = [pool.submit(converse, kind, n, text, go) for n, kind in enumerate(kinds)]
+            time.sleep(1)
+            go.set()
+        for reply in replies:
+            assert "done" in reply.result(), reply.result()
+
+        consent("cancel", "long")
+        assert all(b"it was canceled" in connection.recv(1000) for connection in waiting)
+        for name in names + [f"more-{n}" for n, kind in enumerate(kinds) if kind == "run"]:
+            with connect(request="wait", name=name) as connection:
+                assert b"is ready" in (reply := connection.recv(1000)), reply
+
+
+def a_full_backlog_only_delays():
+    """The kernel queues only so many connections for the daemon, and other clients have to wait."""
+    with serving(1024, 10) as daemon:
+        daemon.send_signal(signal.SIGSTOP)
+        with contextlib.suppress(BlockingIOError):
+            while True:
+                with socket.socket(socket.AF_UNIX, socket.SOCK_STREAM | socket.SOCK_NONBLOCK) as connection:
+                    connection.connect("socket")
+        with at_once(daemon, [add(0), get(0), ["withdraw", "Tama"]], pause=12):
+            pass
+
+
+_, most_files = resource.getrlimit(resource.RLIMIT_NOFILE)
+resource.setrlimit(resource.RLIMIT_NOFILE, (most_files, most_files))
+
 for command, count in [(add, 400), (get, 500)]:
     for speaker in ["Tama", "Mere"]:
         an_import_fails_nothing(command, count, speaker)
+
+# Each is a limit on open files, one on memory, and the room for waits that README.md gives them.
+limits = [(64, "2G", 16), (256, "2G", 64), (1024, "2G", 256), (most_files, "32M", 128)]
+for seed in range(48 if FULL else 12):
+    any_crowd_is_served(seed, *limits[seed % len(limits)])
+
+a_full_backlog_only_delays()
