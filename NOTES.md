@@ -33,6 +33,7 @@
 15. No option that staff typed is dropped in favor of a later one.
 16. The daemon never deletes or replaces a file that's set aside, or one that was in the data folder
     before its first start.
+17. No job or command fails just because many `add`s or `get`s arrived at once.
 
 ## Other rules
 - Anyone who can open the socket may record a family's wishes. Staff are trusted to name a
@@ -100,6 +101,8 @@
 - A `wait` for which there's no room exits at once with 3, and leaves its job alone.
 - The daemon drops a client that stalls for ten minutes, or whose request is over 16 MiB. Neither
   limits a recording's size or a `wait`.
+- `add`, `get` and `errors` take their turns in order. Each is checked when its turn comes, so a `get`
+  that's still queued at a withdrawal is refused.
 - Stalled clients other than `wait`s aren't limited in number, so they can fill the daemon's places
   until they're dropped.
 - A folder has no ledger if ledger.0 and ledger.1 are both missing or empty.

@@ -3,10 +3,11 @@ import error
 import file_details
 import io
 import net
-import runtime
+import semaphore { Semaphore, with_permit }
 import serving
 import tasks
 import unix
+import ./capacity
 import ./changes { Change, Refusal }
 import ./consents { Permission, Withdrawal }
 import ./ledger { Content, Order }
@@ -22,6 +23,11 @@ import ./work
 
 // Only this user may connect, and the members of `staff_group`.
 pub data Options { staff_group: Int?, max_running: Size, confinement: Confinement }
+
+// Whatever opens files for a client waits for a turn, so that a crowd can't use them all up.
+// Withdrawals have turns of their own, since a transfer's may last for a long time.
+shared port Transfers = Semaphore
+shared port SettingAside = Semaphore
 
 // Serves until the task is canceled.
 pub fn serve(data: Path, socket: Path, options: Options) {
@@ -42,8 +48,15 @@ pub fn serve(data: Path, socket: Path, options: Options) {
     fail error.other("jobs can read {folder}, so the data folder has to be apart from it")
   }
 
-  max_clients = clients_that_fit()
-  with Office = Books.open(data), Waiting = Room.new(max_clients) {
+  at_once = capacity.of_this_process(options.max_running)
+  if at_once.jobs < options.max_running {
+    Log.line("there are only enough open files to run {at_once.jobs} jobs at once")
+  }
+
+  with Office = Books.open(data),
+      Waiting = Room.new(at_once.waits),
+      Transfers = Semaphore.new(at_once.transfers),
+      SettingAside = Semaphore.new(1) {
     vault = Vault.open(data)
     vault.set_aside_unknown(id => Office.has_job(id))
     vault.set_aside(id => Office.is_withdrawn(id))
@@ -52,11 +65,11 @@ pub fn serve(data: Path, socket: Path, options: Options) {
     Log.line("listening on {socket.display()}")
     _ = tasks.all(
       () => tasks.workers(
-        max_tasks: max_clients,
+        max_tasks: at_once.clients,
         () => listener.next_client(),
         client => answer(vault, client),
       ),
-      () => runner.run_jobs(vault, options.confinement, options.max_running),
+      () => runner.run_jobs(vault, options.confinement, at_once.jobs),
       () => keep_retrying(vault),
     )
   }
@@ -64,17 +77,6 @@ pub fn serve(data: Path, socket: Path, options: Options) {
 
 spec fn may_be_used(data: Path) -> Bool {
   office.has_ledger(data) returned true or check_is_unused(data) returned _
-}
-
-// How many clients can be answered at once. Any others aren't heard until one has left. This is the
-// rule of `tasks.as_many_as_fit`, which doesn't give its number: each client gets two open files,
-// and 64 KB out of half of the memory.
-fn clients_that_fit() -> Size {
-  :ok(open_files, _) = unix.Process.resource_limit(:files)
-    else fail error.other("the limit on open files can't be read")
-
-  memory = runtime.read(:memory_limit) else return open_files / 2
-  min(open_files / 2, memory / 2 / (64 << 10))
 }
 
 fn listen(socket: Path, staff_group: Int?) -> net.Conn {
@@ -106,7 +108,7 @@ fn keep_retrying(vault: Vault) {
 // A job that's being stopped may still leave a file, so this waits for those first.
 fn set_files_aside(vault: Vault) {
   work.wait_for_stopped()
-  vault.set_aside(id => Office.is_withdrawn(id)) catch e {
+  with_permit(SettingAside, () => vault.set_aside(id => Office.is_withdrawn(id))) catch e {
     Office.postpone_set_aside()
     fail e
   }
@@ -191,7 +193,7 @@ fn handle(vault: Vault, edit wire: Wire, user: Int) {
   } except [Office.hand_out]
 
   text = match wire.receive<Request>() {
-    :add(request) => add(vault, edit wire, request, user)
+    :add(request) => with_permit(Transfers, () => add(vault, edit wire, request, user))
     :add_speaker(request) => add_speaker(vault, request, user)
     :permit(request) => permit(request, user)
     :withdraw(request) => withdraw(vault, request, user)
@@ -199,9 +201,12 @@ fn handle(vault: Vault, edit wire: Wire, user: Int) {
     :run(request) => submit(request, user)
     :wait(job) => wait_for(wire, job.name)
     :cancel(job) => cancel(job.name, user)
-    :get(get) => return release.hand_out(vault, edit wire, Office.find_made(get.name), get, user)
-    :errors(get) =>
-      return release.hand_out(vault, edit wire, Office.find_errors(get.name), get, user)
+    :get(get) => return with_permit(Transfers, () => {
+      release.hand_out(vault, edit wire, Office.find_made(get.name), get, user)
+    })
+    :errors(get) => return with_permit(Transfers, () => {
+      release.hand_out(vault, edit wire, Office.find_errors(get.name), get, user)
+    })
     :copies => Office.report(:copies)
     :open_copies => Office.report(:open_copies)
     :settle(request) => settle(request, user)

@@ -3,6 +3,7 @@ import io
 import net
 import sha256
 import tasks
+import unix
 import server/scenarios {
   main_host, read_file, run_command, set_disk_fault, start_command, wait, write_file,
 }
@@ -185,6 +186,31 @@ test "among several downloads, a withdrawal cuts off just the one that it recall
       }
     })
   })
+}
+
+test "a withdrawal doesn't wait for a turn, and a download that's queued for one is then refused"
+    with scenarios {
+  with_daemon(main_with_one_turn, () => {
+    share_recordings()
+    main_host().run_function(() => {
+      {
+        var download = Download.start("song", "teaching")
+        queued = start_command("get story --use teaching --to Kura --out a")
+        expect queued.wait_for_exit(1m) is none
+        expect ok("withdraw Mere") == "permits\tmere\tstory\t(no uses)\n"
+
+        expect download.finish() == :done("handed out as copy 1\n")
+        expect queued.wait_for_exit(1m) == 1 and read_file("a") is none
+      } catch e {
+        panic("{e}")
+      }
+    })
+  })
+}
+
+fn main_with_one_turn() -> u8 {
+  expect unix.ProcessControl.set_resource_limit(:files, 64, 64) is :done
+  main.main()
 }
 
 test "no copy appears after a withdrawal is acknowledged, though its client is slow"

@@ -114,7 +114,7 @@ pub fn Vault.set_aside(self, is_withdrawn: fn(JobId) -> Bool) {
   for id in @outputs() {
     if not is_withdrawn(id) { continue }
 
-    // Another withdrawal may have just moved it.
+    // The failure would name the file, even if it's the folder that's missing.
     _ = @move_aside(id) catch io.Error { reason: :missing, .. } {
       if io.exists(@derived(id)) { fail io.error("{@top}/set-aside", :missing) }
     }

@@ -7,11 +7,10 @@ pub shared port Waiting = Room { enter, leave }
 pub type Room { capacity: Size, occupied: Size = 0 }
   claim @occupied <= @capacity
 
-// Waits get half of the places that the daemon has for clients.
-pub fn Room.new(max_clients: Size) -> Room {
-  claim result.occupied == 0 and result.capacity == max_clients / 2
+pub fn Room.new(capacity: Size) -> Room {
+  claim result.occupied == 0 and result.capacity == capacity
 
-  Room { capacity: max_clients / 2 }
+  Room { capacity }
 }
 
 pub fn Room.enter(edit self) -> Bool {

@@ -4,7 +4,7 @@ import server/scenarios { HostProcess, run_command, start_command, wait }
 import ./main
 import ./scene { ok, share_recordings, with_daemon }
 
-// This leaves the daemon room for eight clients, of which four may be waits.
+// This leaves the daemon room for four waits, and for one other client.
 fn main_with_few_files() -> u8 {
   expect unix.ProcessControl.set_resource_limit(:files, 16, 16) is :done
   main.main()

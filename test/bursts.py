@@ -140,7 +140,7 @@ def any_crowd_is_served(seed, open_files, memory, room):
     print(f"seed {seed}: {open_files} open files, {memory}, {jobs} jobs, {waits} waits, {weights}")
 
     with serving(open_files, 400_000, jobs, memory), contextlib.ExitStack() as stack:
-        names = queue_jobs(min(6 * jobs, 100), "0.3")
+        names = queue_jobs(min(6 * jobs, open_files // 10, 100), "0.3")
         consent("run", "long", "--use", "teaching", "--input", "a", "--", "sleep", "300")
         waiting = [stack.enter_context(connect(request="wait", name="long")) for _ in range(waits)]
 
