@@ -103,6 +103,7 @@
   limits a recording's size or a `wait`.
 - `add`, `get` and `errors` take their turns in order. Each is checked when its turn comes, so a `get`
   that's still queued at a withdrawal is refused.
+- A command waits for a busy or suspended daemon for as long as that takes.
 - Stalled clients other than `wait`s aren't limited in number, so they can fill the daemon's places
   until they're dropped.
 - A folder has no ledger if ledger.0 and ledger.1 are both missing or empty.

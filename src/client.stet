@@ -92,9 +92,16 @@ fn cut_off(cause: error.Error) -> error.Error {
 }
 
 fn open(socket: Path, request: Request) -> Wire {
-  wire = Wire.to_daemon(net.connect_at(socket))
+  wire = Wire.to_daemon(connect(socket))
   wire.send(request)
   wire
+}
+
+// While the kernel's queue for a busy daemon is full, each attempt gives up after ten seconds.
+fn connect(socket: Path) -> net.Conn {
+  loop {
+    return net.connect_at(socket) catch error.Error { cause: :timed_out, .. } { continue }
+  }
 }
 
 fn conclude(reply: Reply) -> Text {
