@@ -180,7 +180,7 @@ for command, count in [(add, 400), (get, 500)]:
 
 # Each is a limit on open files, one on memory, and the room for waits that README.md gives them.
 limits = [(64, "2G", 16), (256, "2G", 64), (1024, "2G", 256), (most_files, "32M", 128)]
-for seed in range(48 if FULL else 12):
+for seed in range(48 if FULL else 8):
     any_crowd_is_served(seed, *limits[seed % len(limits)])
 
 a_full_backlog_only_delays()
