@@ -1,13 +1,7 @@
 # Notes
 
 ## Open questions about the spec
-- **Should `add-speaker` set aside what was already made from the recording?** The ticket doesn't
-  say, but it does. The new speaker hasn't said yes, so by rules 1 and 2 nothing from that recording
-  is permitted. Its jobs are stopped, its outputs set aside and its copies recalled. As after a
-  withdrawal, her later yes brings none of that back, so staff run the jobs again.
-- **Should it list those jobs and copies, as `withdraw` does?** It prints only the `permits` lines
-  that the ticket gives. `account` of the new speaker lists them, and `copies --open` has the
-  recalls.
+None.
 
 ## What must always hold
 1. Something made from recordings permits only the uses that all its sources permit.

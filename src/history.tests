@@ -201,12 +201,24 @@ fn Model.add_speakers(edit self, edit rng: random.Rng, name: Str, named: [Text])
   var speakers = copy earlier
   for speaker in named { speakers.push_unique(speaker) }
   @files[name].origin = :recorded(speakers)
-  expect rows(command) == all_speakers
+  report = rows(command)
+  @take_back_what_lacks_permission()
+  var expected = all_speakers
     .filter(speaker => named.has(speaker))
     .map(speaker => "permits | {speaker} | {name} | {@agreed_uses(speaker, name)}")
+  for job, output in @outputs() {
+    if @files[output].is_set_aside and @comes_from(output, [name]) {
+      expected.push("set aside | job {job} | {output}")
+    }
+  }
+
+  for id, each in @copies {
+    if each.is_recalled and @comes_from(each.name, [name]) { expected.push(@copy_row(id)) }
+  }
+
+  expect report == expected
   expect rows("show {name}")[2..]
     == speakers.map(speaker => "speaker | {speaker} | {@agreed_uses(speaker, name)}")
-  @take_back_what_lacks_permission()
 }
 
 // This also checks that each output is now in the right folder.

@@ -143,7 +143,7 @@ spec fn inherits(jobs: [Job], id: Int, source: FileId) -> Bool {
 }
 
 // Whether the file is that recording, or was made from it.
-spec fn carries(jobs: [Job], file: FileId, recording: Text) -> Bool {
+pub spec fn carries(jobs: [Job], file: FileId, recording: Text) -> Bool {
   match file {
     :recording(name) => name == recording
     :output(id) => id < jobs.size and jobs[id].recordings.has(recording)

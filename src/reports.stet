@@ -2,7 +2,7 @@
 import json
 import ./changes
 import ./consents { Grant, Stamp, Withdrawal }
-import ./ledger { Content, FileId, Handout, Job, Ledger, reaches }
+import ./ledger { Content, FileId, Handout, Job, Ledger, carries, reaches }
 import ./names { likeness }
 
 pub type Topic =
@@ -24,8 +24,7 @@ pub fn write(ledger: Ledger, topic: Topic) -> Text {
     :numbered_copies(numbers) => copies(ledger, Set.of(numbers).map(number => number - 1).sorted())
     :file(name) => show(ledger, changes.find(ledger, name))
     :permits(speaker, recordings) => permits(ledger, speaker, recordings)
-    :speakers(recording, speakers) =>
-      speakers.sorted().map(speaker => permits(ledger, speaker, [recording])).join("")
+    :speakers(recording, speakers) => after_adding(ledger, recording, speakers)
     :withdrawal(withdrawal) => after_withdrawal(ledger, withdrawal)
     :account(speaker) => account(ledger, speaker)
   }
@@ -88,6 +87,13 @@ fn after_withdrawal(ledger: Ledger, withdrawal: Withdrawal) -> Text {
     + jobs(ledger, affected.jobs)
     + copies(ledger, affected.copies)
     + warnings(near_misses(ledger, withdrawal))
+}
+
+fn after_adding(ledger: Ledger, recording: Str, speakers: [Text]) -> Text {
+  affected = affected_in(ledger, Set.of([Text(recording)]))
+  speakers.sorted().map(speaker => permits(ledger, speaker, [recording])).join("")
+    + jobs(ledger, affected.jobs)
+    + copies(ledger, affected.copies)
 }
 
 fn account(ledger: Ledger, speaker: Str) -> Text {
@@ -239,7 +245,23 @@ fn affected_by(ledger: Ledger, withdrawal: Withdrawal) -> Affected {
     }
   }
 
-  recordings = ledger.consents.covered_by(withdrawal)
+  affected_in(ledger, ledger.consents.covered_by(withdrawal))
+}
+
+fn affected_in(ledger: Ledger, take recordings: Set<Text>) -> Affected {
+  claim every id, job in ledger.jobs {
+    result.jobs.has(id)
+      == (job.is_withdrawn
+        and job.outcome is not some(:failed(_, none))
+        and any name in job.recordings { recordings.has(name) })
+  }
+
+  claim every id, each in ledger.copies {
+    result.copies.has(id)
+      == (each.is_recalled
+        and any name in recordings { carries(ledger.jobs, each.handout.file, name) })
+  }
+
   withdrawn = ids_below(ledger.jobs.size).filter(id => {
     job = ledger.jobs[id]
     job.is_withdrawn

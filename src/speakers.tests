@@ -107,20 +107,20 @@ test "a new speaker stops jobs, sets files aside and recalls copies, and leaves 
     _ = ok("run lesson --use teaching --input clip --input song -- slow")
     _ = ok("run jingle --use teaching --input song -- cat song")
 
-    expect rows("add-speaker a --speaker Rangi --speaker Mere")
-      == ["permits | mere | a | teaching", "permits | rangi | a | (no uses)"]
-    expect read_file("data/set-aside/0") == "he kōrero\n" and read_file("data/derived/0") is none
     recalls: List<Text> = [
       "recall | copy 2 | a | teaching | Aro | T | U",
       "recall | copy 1 | clip | teaching | Te Kura | T | U",
     ]
-    expect rows("account Rangi") == [
-      "permits | rangi | a | (no uses)",
+    affected: List<Text> = [
       "set aside | job 0 | clip",
       "stopped | job 1 | lesson",
       recalls[1],
       recalls[0],
     ]
+    expect rows("add-speaker a --speaker Rangi --speaker Mere")
+      == ["permits | mere | a | teaching", "permits | rangi | a | (no uses)"] + affected
+    expect read_file("data/set-aside/0") == "he kōrero\n" and read_file("data/derived/0") is none
+    expect rows("account Rangi") == ["permits | rangi | a | (no uses)"] + affected
     expect run_command("get a --use teaching --to Aro --out 4")
       == refused("a isn't permitted for teaching")
     _ = ok("wait jingle")

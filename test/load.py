@@ -153,7 +153,8 @@ def many_speakers():
     names = [f"guest {n}" for n in range(50_000 * SCALE)]
     for _ in range(2):
         report = timed("add-speaker", lambda: ask(request="add_speaker", recording="hui", speakers=names))
-        assert [line.split("\t")[1] for line in report.splitlines()] == sorted(names)
+        *permits, job = [line.split("\t") for line in report.splitlines()]
+        assert [line[1] for line in permits] == sorted(names) and job[::2] == ["stopped", "minutes"]
     assert os.listdir("data/scratch") == []
     assert "stopped\t" in consent("account", names[-1]).stdout
 
