@@ -63,6 +63,22 @@ test "an older journal's wishes are numbered, and have the times and users that 
   })
 }
 
+// From a release that had no --someone-else, this adds Mēre to `a`.
+const older_alike_speaker = "838a3ead422073001e00a10da9836406c22305416161456dc4937265"
+
+test "an older journal that added an alike speaker still opens" with scenarios {
+  with_daemon(main.main, () => {
+    power_loss()
+    for entry in [older_entries[0], older_alike_speaker] {
+      record = codec.from_hex(entry) else panic("it's hex")
+      main_host().run_function(() => append_to_journal(record) catch e { panic("{e}") })
+    }
+
+    _ = start_daemon()
+    expect rows("show a")[2..] == ["speaker | mere | (no uses)", "speaker | mēre | (no uses)"]
+  })
+}
+
 test "a wish has the user that was saved with it, and not the daemon's" with scenarios {
   with_daemon(main.main, () => {
     _ = ok("add a story.wav --speaker Mere")

@@ -84,6 +84,10 @@ pub fn refused_for_wish(number: Int, speaker: Str) -> CommandResult {
   )
 }
 
+pub fn refused_as_alike(pairs: Str) -> CommandResult {
+  refused("{pairs}, so check the spelling, and add --someone-else only for another person")
+}
+
 // Mere's story permits research and teaching, and Hēmi's song permits radio and teaching.
 pub fn share_recordings() {
   _ = ok("add story story.wav --speaker Mere")

@@ -3,7 +3,7 @@ import sim
 import tasks
 import server/scenarios { main_host, power_loss, read_file, run_command, set_disk_fault, wait }
 import ./main
-import ./scene { ok, refused, rows, start_daemon, with_daemon }
+import ./scene { ok, refused, refused_as_alike, rows, start_daemon, with_daemon }
 
 // Mere, Hēmi, Tama and Ana all permit teaching for `a`, and Te Kura has a clip of it.
 fn hand_out_clip() {
@@ -217,4 +217,61 @@ fn add_after(delay: Duration, speaker: Str) -> Bool {
   _ = ok("add-speaker a --speaker {speaker}")
   expect read_file("data/derived/0") is none
   read_file("1") is not none
+}
+
+// Hēmi speaks in `a`, which has a clip that was handed out and a running job. Hemi speaks in `b`.
+fn share_with_hemi() {
+  _ = ok("add a story.wav --speaker Hēmi")
+  _ = ok("permit Hēmi --recording a --use teaching")
+  _ = ok("add b song.wav --speaker Hemi")
+  _ = ok("run clip --use teaching --input a -- cat a")
+  _ = ok("wait clip")
+  _ = ok("get clip --use teaching --to 'Te Kura' --out 1")
+  _ = ok("run slow --use teaching --input a -- slow")
+}
+
+test "a name like that of someone in the recording is refused, with the rest of the command"
+    with scenarios {
+  with_daemon(main.main, () => {
+    share_with_hemi()
+    before = everything()
+    expect run_command("add-speaker a --speaker Ana --speaker Hemi")
+      == refused_as_alike("hemi is like the speaker hēmi")
+    expect everything() == before
+  })
+}
+
+test "--someone-else lets it through, and only a name that's new to the recording needs that"
+    with scenarios {
+  with_daemon(main.main, () => {
+    share_with_hemi()
+    lines: List<Text> = [
+      "permits | ana | a | (no uses)",
+      "permits | hemi | a | (no uses)",
+      "set aside | job 0 | clip",
+      "stopped | job 1 | slow",
+      "recall | copy 1 | clip | teaching | Te Kura | T | U",
+    ]
+    expect rows("add-speaker a --speaker Ana --speaker Hemi --someone-else") == lines
+
+    main_host().kill()
+    _ = start_daemon()
+    expect rows("add-speaker a --speaker Hemi") == lines[1..]
+    expect rows("add-speaker b --speaker Āna --speaker Rangi --speaker Rāngi") == [
+      "permits | rangi | b | (no uses)",
+      "permits | rāngi | b | (no uses)",
+      "permits | āna | b | (no uses)",
+    ]
+  })
+}
+
+test "the refusal names each new speaker who's like another" with scenarios {
+  with_daemon(main.main, () => {
+    _ = ok("add a story.wav --speaker Hēmi --speaker 'Mere Ana' --speaker Tama")
+    expect run_command("add-speaker a --speaker Mere-Ana --speaker TAMA --speaker Hémi")
+      == refused_as_alike(
+        "mere-ana is like the speaker mere ana, and hémi is like the speaker hēmi"
+      )
+    expect rows("add-speaker a --speaker Heemi") == ["permits | heemi | a | (no uses)"]
+  })
 }
