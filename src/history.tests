@@ -3,7 +3,7 @@
 import random
 import server/scenarios { power_loss, read_file, run_command }
 import ./main
-import ./scene { ok, refused_for_wish, rows, start_daemon, with_daemon }
+import ./scene { ok, refused_as_alike, refused_for_wish, rows, start_daemon, with_daemon }
 
 const all_uses: List<Text> = ["research", "teaching"]
 const all_speakers: List<Text> = ["hēmi", "mere"]
@@ -196,6 +196,16 @@ fn Model.add_speakers(edit self, edit rng: random.Rng, name: Str, named: [Text])
   :recorded(earlier) = @files[name].origin else {
     expect run_command(command).exit_code == 1
     return
+  }
+
+  slips =
+    named.filter(speaker => not earlier.has(speaker) and earlier.has(speaker.replace("ē", "e")))
+  if not slips.is_empty() {
+    expect run_command(command) == refused_as_alike("hēmi is like the speaker hemi")
+    if rng.below(4) == 0 { return }
+    command.add(" --someone-else")
+  } else if rng.below(4) == 0 {
+    command.add(" --someone-else")
   }
 
   var speakers = copy earlier

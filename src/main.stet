@@ -52,10 +52,11 @@ claim never uses io.remove_tree except [vault.Vault.open, vault.Vault.with_scrat
 type Command =
   | serve(Serve)                          // run the daemon
   | add(name: Name, file: cli.File, Add)  // store an original recording
-  | add_speaker(recording: Name, Add)     // add a speaker, and set aside what was made without them
-  | permit(speaker: Label, Permit)        // record a speaker's permission
-  | withdraw(speaker: Label, Withdraw)    // take permission back, and list what that affects
-  | account(speaker: Label)               // list a speaker's recordings, wishes, jobs and copies
+  // add a speaker, and set aside what was made without them
+  | add_speaker(recording: Name, AddSpeaker)
+  | permit(speaker: Label, Permit)      // record a speaker's permission
+  | withdraw(speaker: Label, Withdraw)  // take permission back, and list what that affects
+  | account(speaker: Label)             // list a speaker's recordings, wishes, jobs and copies
   // queue the command that follows --, and keep what it prints as NAME
   | run(name: Name, command: Words, Run)
   | wait(name: Name)                  // wait for a job, and say how it ended
@@ -81,6 +82,11 @@ type JobCount = Int where 1 <= it <= Size.largest()
 
 data Add {
   speakers: Labels,  // someone whose permission it needs
+}
+
+data AddSpeaker {
+  speakers: Labels,    // someone whose permission it needs
+  someone_else: Bool,  // add them even if the name is like another speaker's
 }
 
 data Permit {
@@ -132,6 +138,7 @@ Serve is cli.Cli {
 }
 
 Add is cli.Cli { speakers as "--speaker NAME" }
+AddSpeaker is cli.Cli { speakers as "--speaker NAME" }
 
 Permit is cli.Cli {
   recordings as "--recording NAME", uses as "--use USE", note as "--note TEXT"
@@ -178,8 +185,8 @@ fn run(command: Command) -> Text {
   match command {
     :serve(options) => serve(options)
     :add(name, file, options) => client.add(socket(), name, options.speakers, file.path())
-    :add_speaker(recording, Add { speakers }) =>
-      client.ask(socket(), :add_speaker(protocol.AddSpeaker { recording, speakers }))
+    :add_speaker(recording, AddSpeaker { speakers, someone_else }) =>
+      client.ask(socket(), :add_speaker(protocol.AddSpeaker { recording, speakers, someone_else }))
     :permit(speaker, Permit { recordings, uses, note, again }) =>
       client.ask(socket(), :permit(protocol.Permit { speaker, recordings, uses, note, again }))
     :withdraw(speaker, Withdraw { recordings, uses, note }) =>

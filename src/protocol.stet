@@ -25,7 +25,7 @@ pub type Words = List<Text> where it.size > 0, "is needed"
 pub type Numbers = List<Int> where it.size > 0, "is needed"
 
 pub data Add { name: Name, speakers: Labels, size: Size }
-pub data AddSpeaker { recording: Name, speakers: Labels }
+pub data AddSpeaker { recording: Name, speakers: Labels, someone_else: Bool = false }
 
 pub data Permit {
   speaker: Label,

@@ -1,4 +1,5 @@
 // Adding a speaker who was left out.
+import random
 import sim
 import tasks
 import server/scenarios { main_host, power_loss, read_file, run_command, set_disk_fault, wait }
@@ -273,5 +274,32 @@ test "the refusal names each new speaker who's like another" with scenarios {
         "mere-ana is like the speaker mere ana, and hémi is like the speaker hēmi"
       )
     expect rows("add-speaker a --speaker Heemi") == ["permits | heemi | a | (no uses)"]
+  })
+}
+
+test "whichever names several staff add at once, just one of each likeness gets in" (seed: u16)
+    with scenarios {
+  with_daemon(main.main, () => {
+    var rng = random.new(seed)
+    spellings: List<List<Text>> = [
+      ["hēmi", "hemi", "hêmi", "he-mi"],
+      ["te aō", "teao", "te ʻao"],
+      ["heemi"],
+      ["søren", "soren"],
+    ]
+    drawn = List.filled_by(6, _ => {
+      person = rng.below(spellings.size)
+      (person, spellings[person][rng.below(spellings[person].size)])
+    })
+
+    _ = ok("add a story.wav --speaker '{drawn[0].1}'")
+    codes =
+      tasks.map(drawn, ((_, name)) => run_command("add-speaker a --speaker '{name}'").exit_code)
+    speakers =
+      rows("show a")[2..].map(row => Text(row.split_text(" | ").get(1) else panic("it has a name")))
+    for at, (person, name) in drawn {
+      expect codes[at] == if speakers.has(name) { 0 } else { 1 }
+      expect speakers.count(speaker => spellings[person].has(speaker)) == 1
+    }
   })
 }
