@@ -41,6 +41,7 @@ None.
 - A speaker can't be removed. To correct one, withdraw the recording and add it under a new name.
 - `add-speaker` is refused for an unknown name or a job's. Naming someone who already speaks in the
   recording adds nothing for them. It prints a `permits` line for each person named, in byte order.
+- Its refusal of alike names gives each new one that's alike, with the latest speaker that it's like.
 - `show` lists a recording's speakers in the order that they were entered.
 - Adding a speaker isn't a wish, and an earlier withdrawal of theirs doesn't cover that recording.
   Nor does it reach the same bytes under another name.

@@ -5,6 +5,7 @@ import ./consents {
 import ./ledger {
   Content, FileId, HandedOut, Handout, Job, JobId, Ledger, Order, Outcome, Settlement,
 }
+import ./names { likeness }
 
 pub type Change =
   | add_recording(name: Text, speakers: List<Text>, content: Content)
@@ -26,6 +27,7 @@ pub type Refusal =
   | no_such_file(Text)
   | not_a_job(Text)
   | not_a_recording(Text)
+  | alike_speakers(List<Alike>)
   | no_inputs
   | not_made(Text)
   | job_failed(name: Text, reason: Text)
@@ -40,12 +42,19 @@ pub type Refusal =
   | no_such_copy(number: Int)
   | not_recalled(number: Int)
 
+// A name that's new to a recording, and that of a speaker who's already in it.
+pub data Alike { name: Text, speaker: Text }
+
 pub fn Refusal.message(self) -> Text {
   match self {
     :name_taken(name) => "the name {name} is taken"
     :no_such_file(name) => "nothing is named {name}"
     :not_a_job(name) => "{name} is a recording, and not a job"
     :not_a_recording(name) => "{name} is a job, and not a recording"
+    :alike_speakers(pairs) => {
+      found = pairs.map(pair => "{pair.name} is like the speaker {pair.speaker}").join(", and ")
+      "{found}, so check the spelling, and add --someone-else only for another person"
+    }
     :no_inputs => "a job needs at least one input"
     :not_made(name) => "{name} hasn't been made"
     :job_failed(name, reason) => "{name} failed: {reason}"
@@ -84,6 +93,22 @@ spec fn undoes_unawares(ledger: Ledger, change: Change) -> Bool {
   change is :permit(permission)
     and not permission.is_again
     and any wish in ledger.consents.wishes { undoes(ledger.consents, permission, wish) }
+}
+
+// A speaker can't be removed, so this looks for a slip in a name before it's added.
+pub fn check_none_alike(ledger: Ledger, recording: Str, named: [Text]) {
+  claim fails
+    == (ledger.consents.speakers.get(recording) is some(present) and any name in named {
+      not present.has(name) and any speaker in present { likeness(speaker) == likeness(name) }
+    })
+
+  speakers = ledger.consents.speakers.get(recording) else return
+  known = Set.of(speakers)
+  by_likeness = Map.of(speakers, speaker => (likeness(speaker), speaker))
+  pairs = named
+    .filter(name => not known.has(name) and by_likeness.has(likeness(name)))
+    .map(name => Alike { name, speaker: by_likeness[likeness(name)] })
+  if not pairs.is_empty() { fail Refusal.alike_speakers(pairs) }
 }
 
 // Fails with a Refusal unless the change can be applied. That's all that a replay asks, since a

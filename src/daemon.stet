@@ -240,8 +240,17 @@ fn add_speaker(vault: Vault, request: AddSpeaker, user: Int) -> Text {
   claim before Vault.set_aside(_, _) { work.wait_for_stopped returned _ }
   claim before work.wait_for_stopped() { Office.commit returned _ }
 
-  // This is committed even if nobody is new, since it may repeat one that was never finished.
+  // Nothing is added until the names have been checked, unless staff say that they mean them.
+  claim before Office.commit(change, _) {
+    change is :add_speakers(recording, named)
+      and (request.someone_else or Office.check_none_alike(recording, named) returned _)
+  }
+
+  // Don't wait between this check and the commit, or another task could add an alike name.
   speakers = names.keys(request.speakers)
+  if not request.someone_else { Office.check_none_alike(request.recording, speakers) }
+
+  // This is committed even if nobody is new, since it may repeat one that was never finished.
   restrict(vault, :add_speakers(request.recording, speakers), user, "addition")
   Office.report(:speakers(request.recording, speakers))
 }

@@ -26,6 +26,7 @@ pub const changed = tasks.Notify.new()
 
 pub shared port Office = Books {
   check,
+  check_none_alike,
   commit,
   catch_up,
   report,
@@ -86,6 +87,12 @@ pub fn Books.open(folder: Path) -> Books {
 }
 
 pub fn Books.check(self, change: Change) fails Refusal { changes.check(@ledger, change) }
+
+pub fn Books.check_none_alike(self, recording: Str, named: [Text]) fails Refusal {
+  claim succeeds == (changes.check_none_alike(recording: recording, named: named) returned _)
+
+  changes.check_none_alike(@ledger, recording, named)
+}
 
 // If the disk fails, a change that only restricts is applied anyway, and this still fails. No other
 // change is accepted until that one has been saved.

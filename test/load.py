@@ -155,6 +155,9 @@ def many_speakers():
         report = timed("add-speaker", lambda: ask(request="add_speaker", recording="hui", speakers=names))
         *permits, job = [line.split("\t") for line in report.splitlines()]
         assert [line[1] for line in permits] == sorted(names) and job[::2] == ["stopped", "minutes"]
+    slips = [name.replace(" ", "") for name in names]
+    line = json.dumps({"request": "add_speaker", "recording": "hui", "speakers": slips}).encode() + b"\n"
+    assert timed("alike speakers", lambda: exchange(line))["refused"].count("is like") == len(names)
     assert os.listdir("data/scratch") == []
     assert "stopped\t" in consent("account", names[-1]).stdout
 
