@@ -41,7 +41,8 @@ None.
 - A speaker can't be removed. To correct one, withdraw the recording and add it under a new name.
 - `add-speaker` is refused for an unknown name or a job's. Naming someone who already speaks in the
   recording adds nothing for them. It prints a `permits` line for each person named, in byte order.
-- Its refusal of alike names gives each new one that's alike, with the latest speaker that it's like.
+- When `add-speaker` refuses alike names, it gives every such name, each with the latest speaker
+  that it's like.
 - `show` lists a recording's speakers in the order that they were entered.
 - Adding a speaker isn't a wish, and an earlier withdrawal of theirs doesn't cover that recording.
   Nor does it reach the same bytes under another name.
@@ -96,8 +97,8 @@ None.
 - A `wait` for which there's no room exits at once with 3, and leaves its job alone.
 - The daemon drops a client that stalls for ten minutes, or whose request is over 16 MiB. Neither
   limits a recording's size or a `wait`.
-- `add`, `get` and `errors` take their turns in order. Each is checked when its turn comes, so a `get`
-  that's still queued at a withdrawal is refused.
+- `add`, `get` and `errors` take their turns in order. Each is checked when its turn comes, so a
+  `get` that's still queued at a withdrawal is refused.
 - A command waits for a busy or suspended daemon for as long as that takes.
 - Stalled clients other than `wait`s aren't limited in number, so they can fill the daemon's places
   until they're dropped.

@@ -90,6 +90,10 @@ fn after_withdrawal(ledger: Ledger, withdrawal: Withdrawal) -> Text {
 }
 
 fn after_adding(ledger: Ledger, recording: Str, speakers: [Text]) -> Text {
+  claim before affected_in(_, recordings) {
+    every name: Text { recordings.has(name) == (name == recording) }
+  }
+
   affected = affected_in(ledger, Set.of([Text(recording)]))
   speakers.sorted().map(speaker => permits(ledger, speaker, [recording])).join("")
     + jobs(ledger, affected.jobs)
