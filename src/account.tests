@@ -2,19 +2,10 @@
 import sim
 import tasks
 import time
-import server/scenarios { main_host, power_loss, run_command, set_disk_fault, wait, write_file }
+import server/scenarios { run_command, set_disk_fault, wait }
 import ./main
-import ./scene { ok, refused, refused_for_wish, rows, start_daemon, with_daemon }
-
-fn add(name: Str, speakers: [Str]) {
-  write_file("upload", name)
-  _ = ok("add {name} upload {speakers.map(speaker => "--speaker {speaker}").join(" ")}")
-}
-
-fn make(name: Str, inputs: [Str]) {
-  options = inputs.map(input => "--input {input}").join(" ")
-  _ = ok("run {name} --use teaching {options} -- cat {inputs.join(" ")}")
-  _ = ok("wait {name}")
+import ./scene {
+  add, make, ok, refused, refused_for_wish, restart, rows, start_daemon, stop, with_daemon,
 }
 
 // Mere speaks in a and b, and Tama in b and c.
@@ -269,7 +260,7 @@ test "accounts, settlements and refusals are the same after a restart" with scen
     commands = ["account Mere", "account Tama", "copies", "copies --open"]
     before = commands.map(command => ok(command))
 
-    if each(true, false) { main_host().kill() } else { power_loss() }
+    stop(each(:killed, :power_cut))
     wait(1m)
     _ = start_daemon()
     expect commands.map(command => ok(command)) == before
@@ -298,8 +289,7 @@ test "while the disk can't save, a settlement changes nothing, and a withdrawal 
 
     set_disk_fault(:ok)
     wait(1m)
-    power_loss()
-    _ = start_daemon()
+    restart()
     expect ok("account Mere") == before and rows("copies --open") == open
   })
 }
@@ -345,8 +335,7 @@ test "whatever fails, an acknowledged wish or settlement is kept, and none is ke
 
     result = simulate(() => run_command("{command} --note x"))
     wait(10s)
-    power_loss()
-    _ = start_daemon()
+    restart()
     kept = rows("account Mere").filter(line => line.ends_with(" | x"))
     expect kept == [row] or (kept.is_empty() and result.exit_code != 0)
   })

@@ -8,7 +8,7 @@ import server/scenarios {
   main_host, power_loss, read_file, remove_file, run_command, set_disk_fault, wait, write_file,
 }
 import ./main
-import ./scene { files_in, ok, refused, share_recordings, start_daemon, with_daemon }
+import ./scene { files_in, make, ok, refused, restart, share_recordings, start_daemon, with_daemon }
 
 test "a withdrawal stops jobs, sets files aside and lists copies, and leaves the rest"
     with scenarios {
@@ -74,24 +74,16 @@ test "a job that finishes as permission is withdrawn releases nothing" with scen
   })
 }
 
-// Whatever a fault did to the daemon, this leaves one running, with only what had been synced.
-fn restart() {
-  power_loss()
-  _ = start_daemon()
-}
-
 // Job 0 makes a clip of Mere's story.
 fn make_clip() {
   share_recordings()
-  _ = ok("run clip --use teaching --input story -- cat story")
-  _ = ok("wait clip")
+  make("clip", ["story"])
 }
 
 test "a start finishes a withdrawal that a crash cut short" with scenarios {
   with_daemon(main.main, () => {
     make_clip()
-    _ = ok("run jingle --use radio --input song -- cat song")
-    _ = ok("wait jingle")
+    make("jingle", ["song"], use: "radio")
     _ = ok("withdraw Mere")
     power_loss()
 
@@ -219,8 +211,7 @@ test "whatever fails, a job that's ready has all of its output" with scenarios {
     ending = run_command("wait last")
     if ending.exit_code != 0 {
       expect ending.stderr.starts_with("consent: last failed: ")
-      _ = ok("run last --use teaching --input story --input song -- cat story song")
-      _ = ok("wait last")
+      make("last", ["story", "song"])
     }
 
     _ = ok("get last --use teaching --to Kura --out a")

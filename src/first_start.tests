@@ -2,9 +2,9 @@
 import file_details
 import io
 import random
-import server/scenarios { main_host, power_loss, read_file, write_file }
+import server/scenarios { main_host, read_file, write_file }
 import ./main
-import ./scene { ok, share_a, start_daemon, with_machine }
+import ./scene { make, ok, refused_start, restart, share_a, start_daemon, with_machine }
 
 // The name of everything in the data folder, and what's in each file.
 fn contents() -> List<(Text, Text?)> {
@@ -24,8 +24,7 @@ fn make_folder(name: Str) {
 fn expect_refusal(place: Str) {
   before = contents()
   for _ in 0..2 {
-    daemon = scenarios.start_command("serve --data data")
-    expect daemon.wait_for_exit(1m) == 3 and daemon.stderr().contains("data/{place}")
+    expect refused_start().contains("data/{place}")
     expect contents() == before
   }
 }
@@ -95,12 +94,10 @@ test "whatever a folder holds, it's refused just for a file in the way, and no f
     before = contents().filter(((name, _)) => ours.has(name) or name == "notes.txt")
     _ = start_daemon()
     share_a()
-    for command in ["run clip --use teaching --input a -- cat a", "wait clip", "withdraw Mere"] {
-      _ = ok(command)
-    }
+    make("clip", ["a"])
+    _ = ok("withdraw Mere")
 
-    power_loss()
-    _ = start_daemon()
+    restart()
     expect before.all(entry => contents().has(entry))
   })
 }

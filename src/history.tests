@@ -1,9 +1,9 @@
 // Whole histories of commands, through the real client and daemon, beside a slow model of the rules
 // in NOTES.md. The model shares no code with the program.
 import random
-import server/scenarios { power_loss, read_file, run_command }
+import server/scenarios { read_file, run_command }
 import ./main
-import ./scene { ok, refused_as_alike, refused_for_wish, rows, start_daemon, with_daemon }
+import ./scene { ok, refused_as_alike, refused_for_wish, restart, rows, with_daemon }
 
 const all_uses: List<Text> = ["research", "teaching"]
 const all_speakers: List<Text> = ["hēmi", "mere"]
@@ -394,10 +394,7 @@ test "any history of commands and power cuts hands out, sets aside and lists wha
         15 | 16 => model.settle(edit rng, "gone-{step}")
         17 => model.add(edit rng, "later-{step}", [speaker], "later {step}\n")
         18 | 19 => model.add_speakers(edit rng, names[0], [speaker, pick(edit rng, all_speakers)])
-        else => {
-          power_loss()
-          _ = start_daemon()
-        }
+        else => restart()
       }
 
       model.compare_lists()

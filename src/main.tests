@@ -1,11 +1,10 @@
-import server/scenarios { power_loss, read_file, run_command, set_disk_fault, wait }
-import ./scene { ok, refused, share_a, share_recordings, start_daemon, with_daemon }
+import server/scenarios { read_file, run_command, set_disk_fault, wait }
+import ./scene { ok, refused, restart, share_a, share_recordings, with_daemon }
 
 test "a recording permits nothing at first, and outlasts a power cut" with scenarios {
   with_daemon(main, () => {
     expect ok("add story story.wav --speaker Mere") == "added story, with no uses permitted yet\n"
-    power_loss()
-    _ = start_daemon()
+    restart()
     expect ok("list") == "story\toriginal\t(no uses)\n"
   })
 }
@@ -82,8 +81,7 @@ test "a withdrawal says what the speaker still permits, and outlasts a power cut
   with_daemon(main, () => {
     share_recordings()
     expect ok("withdraw Mere --use teaching") == "permits\tmere\tstory\tresearch\n"
-    power_loss()
-    _ = start_daemon()
+    restart()
     expect ok("list") == "story\toriginal\tresearch\nsong\toriginal\tradio, teaching\n"
   })
 }
@@ -99,8 +97,7 @@ test "on a full disk, a withdrawal holds at once, and is saved when there's room
 
     set_disk_fault(:ok)
     wait(1m)
-    power_loss()
-    _ = start_daemon()
+    restart()
     expect ok("list") == expected
   })
 }

@@ -7,7 +7,8 @@ import server/scenarios {
 import ./consents { Withdrawal }
 import ./main
 import ./scene {
-  files_in, ok, refused_for_wish, rows, share_a, share_recordings, start_daemon, with_daemon,
+  Stop, files_in, make, ok, refused_for_wish, refused_start, restart, rows, share_a,
+  share_recordings, start_daemon, stop, with_daemon,
 }
 
 // Skipping the entry would be unsafe, since it might be a withdrawal.
@@ -19,9 +20,7 @@ test "the daemon won't start from a journal with an entry that it can't replay" 
     refused = Entry { at: Clock.now(), user: 0, change: :withdraw(Withdrawal { speaker: "tama" }) }
     record = each(bytes.encode(refused), copy "not an entry".bytes)
     main_host().run_function(() => append_to_journal(record) catch e { panic("{e}") })
-    daemon = start_command("serve --data data")
-    expect daemon.wait_for_exit(1m) == 3
-    expect daemon.stderr().contains("can't replay its record 5")
+    expect refused_start().contains("can't replay its record 5")
   })
 }
 
@@ -108,9 +107,7 @@ test "the daemon won't start from a journal whose last withdrawal is damaged" wi
     }
 
     // The first start cuts the damage off, so the second finds a journal that's only short.
-    for _ in 0..2 {
-      expect start_command("serve --data data").wait_for_exit(1m) == 3
-    }
+    for _ in 0..2 { _ = refused_start() }
   })
 }
 
@@ -173,29 +170,11 @@ test "however the journal is damaged, a daemon that starts has every withdrawal 
   })
 }
 
-type Stop = asked | killed | power_cut
-
-fn stop(how: Stop) {
-  match how {
-    :asked => main_host().send_sigterm()
-    :killed => main_host().kill()
-    :power_cut => power_loss()
-  }
-}
-
-// Returns what the daemon said.
-fn refused_start() -> Text {
-  daemon = start_command("serve --data data")
-  expect daemon.wait_for_exit(1m) == 3
-  daemon.stderr()
-}
-
 test "the daemon won't start without a withdrawal that was made after a restart" with scenarios {
   with_daemon(main.main, () => {
     _ = ok("add a story.wav --speaker Mere")
     _ = ok("permit Mere --recording a --use teaching")
-    stop(:asked)
-    _ = start_daemon()
+    restart(:asked)
     _ = ok("withdraw Mere")
     stop(:killed)
 
@@ -266,19 +245,13 @@ fn take_step(step: Step, name: Str) {
       _ = ok("add {name} story.wav --speaker Mere")
       _ = ok("permit Mere --recording {name} --use teaching")
     }
-    :run_job => {
-      _ = ok("run {name} --use radio --input song -- cat song")
-      _ = ok("wait {name}")
-    }
+    :run_job => { make(name, ["song"], use: "radio") }
     :add_speaker => _ = ok("add-speaker story --speaker {name}")
     :withdraw => _ = ok("withdraw Mere")
     :hand_out => _ = ok("get song --use radio --to Kura --out {name}")
     :unsaved_withdrawal => fail_to_save("withdraw Mere")
     :unsaved_yes => fail_to_save("permit Mere --recording story --use radio --again")
-    :restart(how) => {
-      stop(how)
-      _ = start_daemon()
-    }
+    :restart(how) => restart(how)
   }
 }
 
@@ -392,11 +365,6 @@ fn start_without_tally() -> Text {
   start_daemon().stderr()
 }
 
-fn make(name: Str, input: Str, command: Str) {
-  _ = ok("run {name} --use teaching --input {input} -- {command}")
-  _ = ok("wait {name}")
-}
-
 // What each of the folder's files holds, by name.
 fn texts_in(folder: Str) -> Map<Text, Text> {
   var texts = Map<Text, Text>()
@@ -412,7 +380,7 @@ test "a journal that lost a job and a recording is refused, and then the output 
   with_daemon(main.main, () => {
     share_a()
     earlier = right_now()
-    make("clip", "a", "cat a")
+    make("clip", ["a"])
     _ = ok("add b song.wav --speaker Tama")
     stop(:asked)
 
@@ -429,7 +397,7 @@ test "a job that reuses a lost one's number doesn't replace its file in set-asid
   with_daemon(main.main, () => {
     share_a()
     earlier = right_now()
-    make("clip", "a", "cat a")
+    make("clip", ["a"])
     _ = ok("withdraw Mere")
     stop(:asked)
 
@@ -438,13 +406,12 @@ test "a job that reuses a lost one's number doesn't replace its file in set-asid
     _ = ok("withdraw Mere")
     _ = ok("add b song.wav --speaker Tama")
     _ = ok("permit Tama --recording b --use teaching")
-    make("two", "b", "cat b")
+    make("two", ["b"])
     _ = ok("withdraw Tama")
 
     expected = Map<Text, Text>.of_pairs([("0", "he kōrero\n"), ("0.2", "he waiata\n")])
     expect texts_in("set-aside") == expected
-    stop(each(Stop.all))
-    _ = start_daemon()
+    restart(each(Stop.all))
     expect texts_in("set-aside") == expected
   })
 }
@@ -482,7 +449,7 @@ test "however often the journal loses its end, no output is lost or escapes a wi
         0 | 1 => {
           _ = ok("permit Mere --recording a --use teaching --again")
           made.push("clip-{step}\n")
-          make("clip-{step}", "a", "echo clip-{step}")
+          make("clip-{step}", ["a"], "echo clip-{step}")
         }
         2 => {
           _ = ok("withdraw Mere")
@@ -517,7 +484,7 @@ test "whatever fails during a start, a lost job's output is set aside, and nothi
     with scenarios {
   with_daemon(main.main, () => {
     share_a()
-    make("kept", "a", "echo kept")
+    make("kept", ["a"], "echo kept")
     stop(:asked)
     write_file("data/derived/1", "lost")
     write_file("data/derived/01", "not an output")
@@ -528,8 +495,7 @@ test "whatever fails during a start, a lost job's output is set aside, and nothi
       wait(1s)
     })
 
-    power_loss()
-    _ = start_daemon()
+    restart()
     expect files_in("derived") == "0 01"
 
     // A power cut during the move can leave the file under both names, and then it moves again.

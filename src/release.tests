@@ -9,7 +9,7 @@ import server/scenarios {
 }
 import ./main
 import ./protocol
-import ./scene { ok, refused, share_recordings, with_daemon }
+import ./scene { ok, refused, share, share_recordings, with_daemon }
 
 test "a copy is handed out only for a permitted use, and a withdrawal lists it" with scenarios {
   with_daemon(main.main, () => {
@@ -145,9 +145,7 @@ test "a new speaker cuts off a download" with scenarios {
 
 test "a withdrawal cuts off a slow client, however much it has been sent" with scenarios {
   with_daemon(main.main, () => {
-    write_file("long.wav", "a".repeat(each(10, 1 << 20)))
-    _ = ok("add long long.wav --speaker Mere")
-    _ = ok("permit Mere --recording long --use teaching")
+    share("long", "a".repeat(each(10, 1 << 20)), "Mere", ["teaching"])
     main_host().run_function(() => {
       {
         var download = Download.start("long", "teaching")

@@ -1,6 +1,6 @@
 import server/scenarios { read_file, run_command, wait }
 import ./main
-import ./scene { ok, refused, share_recordings, start_daemon, with_daemon }
+import ./scene { make, ok, refused, restart, share_recordings, with_daemon }
 
 test "a job's output permits only what all of its inputs do" with scenarios {
   with_daemon(main.main, () => {
@@ -35,8 +35,7 @@ test "two jobs run at once, and those that a power cut interrupts run again" wit
     wait(1.5s)
     expect ok("list").count("ready") == 2
 
-    scenarios.power_loss()
-    _ = start_daemon()
+    restart()
     wait(1.5s)
     expect ok("list").count("ready") == 3
   })
@@ -64,8 +63,7 @@ test "a canceled job makes nothing, and can be tried again" with scenarios {
     wait(2s)
     expect run_command("wait clip") == refused("clip failed: it was canceled")
 
-    _ = ok("run clip --use radio --input song -- cat song")
-    _ = ok("wait clip")
+    make("clip", ["song"], use: "radio")
     expect run_command("cancel clip") == refused("that job has already ended")
     expect ok("withdraw Hēmi") == "permits\thēmi\tsong\t(no uses)\nset aside\tjob 1\tclip\n"
   })

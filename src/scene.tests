@@ -3,7 +3,8 @@ import io
 import tasks
 import time
 import server/scenarios {
-  CommandResult, HostProcess, becomes_true, main_host, run_command, start_command,
+  CommandResult, HostProcess, becomes_true, main_host, power_loss, run_command, start_command,
+  write_file,
 }
 
 const recordings: [(Str, [u8])] = [("story.wav", "he kōrero\n"), ("song.wav", "he waiata\n")]
@@ -53,6 +54,29 @@ pub fn start_daemon() -> HostProcess {
   daemon
 }
 
+// Returns what the daemon said.
+pub fn refused_start() -> Text {
+  daemon = start_command("serve --data data")
+  expect daemon.wait_for_exit(1m) == 3
+  daemon.stderr()
+}
+
+pub type Stop = asked | killed | power_cut
+
+pub fn stop(how: Stop) {
+  match how {
+    :asked => main_host().send_sigterm()
+    :killed => main_host().kill()
+    :power_cut => power_loss()
+  }
+}
+
+// Whatever a fault did to the daemon, a power cut leaves only what had been synced.
+pub fn restart(how: Stop = :power_cut) {
+  stop(how)
+  _ = start_daemon()
+}
+
 // Runs a command that has to succeed, and returns what it printed.
 pub fn ok(arguments: Str) -> Text {
   result = run_command(arguments)
@@ -86,6 +110,28 @@ pub fn refused_for_wish(number: Int, speaker: Str) -> CommandResult {
 
 pub fn refused_as_alike(pairs: Str) -> CommandResult {
   refused("{pairs}, so check the spelling, and add --someone-else only for another person")
+}
+
+// Adds a recording, which holds its own name unless it's given other contents.
+pub fn add(name: Str, speakers: [Str], contents: Str? = none) {
+  write_file("upload", contents else name)
+  _ = ok("add {name} upload {speakers.map(speaker => "--speaker \"{speaker}\"").join(" ")}")
+}
+
+// Adds a recording whose one speaker permits these uses.
+pub fn share(name: Str, contents: Str, speaker: Str, uses: [Str]) {
+  add(name, [speaker], contents)
+  for use in uses {
+    _ = ok("permit \"{speaker}\" --recording {name} --use {use}")
+  }
+}
+
+// Runs a job and waits for it. With no `command`, it joins its inputs.
+pub fn make(name: Str, inputs: [Str], command: Str? = none, use: Str = "teaching") {
+  options = inputs.map(input => "--input {input}").join(" ")
+  joining = "cat {inputs.join(" ")}"
+  _ = ok("run {name} --use {use} {options} -- {command else joining}")
+  _ = ok("wait {name}")
 }
 
 // Mere's story permits research and teaching, and Hēmi's song permits radio and teaching.

@@ -2,9 +2,9 @@
 import random
 import sim
 import tasks
-import server/scenarios { main_host, power_loss, read_file, run_command, set_disk_fault, wait }
+import server/scenarios { read_file, run_command, set_disk_fault, wait }
 import ./main
-import ./scene { ok, refused, refused_as_alike, rows, start_daemon, with_daemon }
+import ./scene { make, ok, refused, refused_as_alike, restart, rows, share_a, with_daemon }
 
 // Mere, Hēmi, Tama and Ana all permit teaching for `a`, and Te Kura has a clip of it.
 fn hand_out_clip() {
@@ -12,8 +12,7 @@ fn hand_out_clip() {
   _ = ok("permit Mere --recording a --use teaching")
   _ = ok("add-speaker a --speaker Tama --speaker Ana --speaker TAMA")
   for speaker in ["Hēmi", "Tama", "Ana"] { _ = ok("permit {speaker} --recording a --use teaching") }
-  _ = ok("run clip --use teaching --input a -- cat a")
-  _ = ok("wait clip")
+  make("clip", ["a"])
   _ = ok("get clip --use teaching --to 'Te Kura' --out 1")
 }
 
@@ -91,8 +90,7 @@ test "an earlier withdrawal doesn't cover the recording, even after a restart" w
     ]
 
     before = ok("account Rangi") + ok("show c")
-    if each(true, false) { main_host().kill() } else { power_loss() }
-    _ = start_daemon()
+    restart(each(:killed, :power_cut))
     expect ok("account Rangi") + ok("show c") == before
   })
 }
@@ -153,8 +151,7 @@ test "while the disk can't save, a new speaker holds at once, but isn't acknowle
     set_disk_fault(:ok)
     wait(1m)
     expect read_file("data/set-aside/0") == "he kōrero\n"
-    power_loss()
-    _ = start_daemon()
+    restart()
     expect everything() == before
   })
 }
@@ -166,8 +163,7 @@ test "whatever fails, speakers are added all or none, and for good once that's a
     before = everything()
     earlier = rows("show a")[2..]
     result = simulate(() => run_command("add-speaker a --speaker Rangi --speaker Kiri"))
-    power_loss()
-    _ = start_daemon()
+    restart()
     if result.exit_code != 0 and everything() == before { return }
 
     expect rows("show a")[2..]
@@ -181,8 +177,7 @@ test "a job that finishes as two staff add speakers releases nothing that isn't 
     with scenarios {
   set_time_limit(120s)
   with_daemon(main.main, () => {
-    _ = ok("add a story.wav --speaker Mere")
-    _ = ok("permit Mere --recording a --use teaching")
+    share_a()
     _ = ok("run clip --use teaching --input a -- cat a")
 
     // The additions run from before the job ends until after its output has been fetched.
@@ -225,8 +220,7 @@ fn share_with_hemi() {
   _ = ok("add a story.wav --speaker Hēmi")
   _ = ok("permit Hēmi --recording a --use teaching")
   _ = ok("add b song.wav --speaker Hemi")
-  _ = ok("run clip --use teaching --input a -- cat a")
-  _ = ok("wait clip")
+  make("clip", ["a"])
   _ = ok("get clip --use teaching --to 'Te Kura' --out 1")
   _ = ok("run slow --use teaching --input a -- slow")
 }
@@ -255,8 +249,7 @@ test "--someone-else lets it through, and only a name that's new to the recordin
     ]
     expect rows("add-speaker a --speaker Ana --speaker Hemi --someone-else") == lines
 
-    main_host().kill()
-    _ = start_daemon()
+    restart(:killed)
     expect rows("add-speaker a --speaker Hemi") == lines[1..]
     expect rows("add-speaker b --speaker Āna --speaker Rangi --speaker Rāngi") == [
       "permits | rangi | b | (no uses)",

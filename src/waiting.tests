@@ -1,8 +1,8 @@
 import random
 import unix
-import server/scenarios { HostProcess, run_command, start_command, wait }
+import server/scenarios { HostProcess, start_command, wait }
 import ./main
-import ./scene { ok, share_recordings, with_daemon }
+import ./scene { make, ok, share_recordings, with_daemon }
 
 // This leaves the daemon room for four waits, and for one other client.
 fn main_with_few_files() -> u8 {
@@ -20,8 +20,7 @@ test "however waits come and go, just those with room wait, and other commands a
   set_time_limit(120s)
   with_daemon(main_with_few_files, () => {
     share_recordings()
-    _ = ok("run done --use radio --input song -- cat song")
-    _ = ok("wait done")
+    make("done", ["song"], use: "radio")
     _ = ok("run long --use teaching --input story -- slow")
 
     var rng = random.new(seed), waiting = List<HostProcess>()
