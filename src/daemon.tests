@@ -5,10 +5,13 @@ import sha256
 import sim
 import tasks
 import server/scenarios {
-  main_host, power_loss, read_file, remove_file, run_command, set_disk_fault, wait, write_file,
+  power_loss, read_file, remove_file, run_command, set_disk_fault, wait, write_file,
 }
 import ./main
-import ./scene { files_in, make, ok, refused, restart, share_recordings, start_daemon, with_daemon }
+import ./scene {
+  files_in, first_columns, make, ok, on_machine, refused, restart, share_recordings, start_daemon,
+  with_daemon,
+}
 
 test "a withdrawal stops jobs, sets files aside and lists copies, and leaves the rest"
     with scenarios {
@@ -22,10 +25,7 @@ test "a withdrawal stops jobs, sets files aside and lists copies, and leaves the
     _ = ok("run clip --use teaching --input story -- cat story")
     _ = ok("run queued --use research --input story -- cat story")
 
-    report = ok("withdraw Mere --use research")
-      .lines()
-      .map(line => line.split('\t').list().first_items(3).join(" "))
-    expect report == [
+    expect first_columns(ok("withdraw Mere --use research"), 3) == [
       "permits mere story",
       "set aside job 0 transcript",
       "stopped job 2 lesson",
@@ -111,9 +111,7 @@ test "a withdrawal that the disk interrupted is finished once it recovers, thoug
   })
 }
 
-fn set_mode(path: Path, mode: Int) {
-  main_host().run_function(() => file_details.chmod(path, mode) catch e { panic("{e}") })
-}
+fn set_mode(path: Path, mode: Int) { on_machine(() => file_details.chmod(path, mode)) }
 
 test "a withdrawal whose files can't be moved isn't acknowledged, and they move when they can"
     with scenarios {

@@ -2,13 +2,13 @@
 import file_details
 import io
 import random
-import server/scenarios { main_host, read_file, write_file }
+import server/scenarios { read_file, write_file }
 import ./main
-import ./scene { make, ok, refused_start, restart, share_a, start_daemon, with_machine }
+import ./scene { make, ok, on_machine, refused_start, restart, share_a, start_daemon, with_machine }
 
 // The name of everything in the data folder, and what's in each file.
 fn contents() -> List<(Text, Text?)> {
-  entries = main_host().run_function(() => io.walk("data", _ => true) catch e { panic("{e}") })
+  entries = on_machine(() => io.walk("data", _ => true))
   entries.map(entry => (entry.name, read_file("data/{entry.name}")))
 }
 
@@ -17,9 +17,7 @@ fn path_of(name: Str) -> Path {
   top.inside(name) else panic("it's below the data folder")
 }
 
-fn make_folder(name: Str) {
-  main_host().run_function(() => io.make_folders(path_of(name)) catch e { panic("{e}") })
-}
+fn make_folder(name: Str) { on_machine(() => io.make_folders(path_of(name))) }
 
 fn expect_refusal(place: Str) {
   before = contents()
@@ -59,9 +57,9 @@ fn plant(thing: Thing, name: Str) {
     :empty_file => write_file("data/{name}", "")
     :link => {
       if name.has('/') { make_folder(name.cut_last('/').0) }
-      main_host().run_function(() => {
-        file_details.make_symlink("nowhere", path_of(name)) catch e { panic("{e}") }
-        io.sync_parent(path_of(name)) catch e { panic("{e}") }
+      on_machine(() => {
+        file_details.make_symlink("nowhere", path_of(name))
+        io.sync_parent(path_of(name))
       })
     }
   }

@@ -3,7 +3,7 @@
 import random
 import server/scenarios { read_file, run_command }
 import ./main
-import ./scene { ok, refused_as_alike, refused_for_wish, restart, rows, with_daemon }
+import ./scene { first_columns, ok, refused_as_alike, refused_for_wish, restart, rows, with_daemon }
 
 const all_uses: List<Text> = ["research", "teaching"]
 const all_speakers: List<Text> = ["hēmi", "mere"]
@@ -330,10 +330,6 @@ fn Model.near_misses(self, speaker: Str, recordings: [Text], uses: [Text]) -> Li
   }
 
   lines.keys().sorted()
-}
-
-fn first_columns(report: Str, count: Size) -> List<Text> {
-  report.lines().map(line => line.split('\t').list().first_items(count).join(" "))
 }
 
 fn Model.compare_lists(self) {

@@ -1,13 +1,13 @@
 import codec
 import random
 import server/scenarios {
-  becomes_true, main_host, power_loss, read_file, read_file_bytes, remove_file, run_command,
-  set_disk_fault, start_command, wait, write_file,
+  becomes_true, power_loss, read_file, read_file_bytes, remove_file, run_command, set_disk_fault,
+  start_command, wait, write_file,
 }
 import ./consents { Withdrawal }
 import ./main
 import ./scene {
-  Stop, files_in, make, ok, refused_for_wish, refused_start, restart, rows, share_a,
+  Stop, files_in, make, ok, on_machine, refused_for_wish, refused_start, restart, rows, share_a,
   share_recordings, start_daemon, stop, with_daemon,
 }
 
@@ -19,14 +19,16 @@ test "the daemon won't start from a journal with an entry that it can't replay" 
 
     refused = Entry { at: Clock.now(), user: 0, change: :withdraw(Withdrawal { speaker: "tama" }) }
     record = each(bytes.encode(refused), copy "not an entry".bytes)
-    main_host().run_function(() => append_to_journal(record) catch e { panic("{e}") })
+    append_to_journal(record)
     expect refused_start().contains("can't replay its record 5")
   })
 }
 
 fn append_to_journal(record: [u8]) {
-  var journal = wal.open_blocking("data", "ledger", _ => true)
-  journal.append(record)
+  on_machine(() => {
+    var journal = wal.open_blocking("data", "ledger", _ => true)
+    journal.append(record)
+  })
 }
 
 // The entries of a release that kept no wishes. Mere is added to `a`, permits teaching and radio,
@@ -47,7 +49,7 @@ test "an older journal's wishes are numbered, and have the times and users that 
     power_loss()
     for entry in older_entries {
       record = codec.from_hex(entry) else panic("it's hex")
-      main_host().run_function(() => append_to_journal(record) catch e { panic("{e}") })
+      append_to_journal(record)
     }
 
     _ = start_daemon()
@@ -70,7 +72,7 @@ test "an older journal that added an alike speaker still opens" with scenarios {
     power_loss()
     for entry in [older_entries[0], older_alike_speaker] {
       record = codec.from_hex(entry) else panic("it's hex")
-      main_host().run_function(() => append_to_journal(record) catch e { panic("{e}") })
+      append_to_journal(record)
     }
 
     _ = start_daemon()
@@ -84,7 +86,7 @@ test "a wish has the user that was saved with it, and not the daemon's" with sce
     power_loss()
 
     entry = Entry { at: Clock.now(), user: 1234, change: :withdraw(Withdrawal { speaker: "mere" }) }
-    main_host().run_function(() => append_to_journal(bytes.encode(entry)) catch e { panic("{e}") })
+    append_to_journal(bytes.encode(entry))
     _ = start_daemon()
     expect ok("account Mere").ends_with("\t{entry.at}\tuser 1234\t(no note)\n")
   })

@@ -4,12 +4,10 @@ import net
 import sha256
 import tasks
 import unix
-import server/scenarios {
-  main_host, read_file, run_command, set_disk_fault, start_command, wait, write_file,
-}
+import server/scenarios { read_file, run_command, set_disk_fault, start_command, wait, write_file }
 import ./main
 import ./protocol
-import ./scene { ok, refused, share, share_recordings, with_daemon }
+import ./scene { ok, on_machine, refused, share, share_recordings, with_daemon }
 
 test "a copy is handed out only for a permitted use, and a withdrawal lists it" with scenarios {
   with_daemon(main.main, () => {
@@ -83,7 +81,7 @@ test "a copy that isn't kept leaves no part of itself behind" with scenarios {
     }
 
     expect client.wait_for_exit(1m) is some(code) and code != 0
-    names = main_host().run_function(() => io.list_names("out").join(" ") catch e { panic("{e}") })
+    names = on_machine(() => io.list_names("out").join(" "))
     expect names == if mishap is :name_taken { "a notes" } else { "notes" }
   })
 }
@@ -129,14 +127,10 @@ fn Download.finish(edit self) -> Reply {
 test "a new speaker cuts off a download" with scenarios {
   with_daemon(main.main, () => {
     share_recordings()
-    main_host().run_function(() => {
-      {
-        var download = Download.start("story", "teaching")
-        _ = ok("add-speaker story --speaker Ana")
-        expect download.finish() fails _
-      } catch e {
-        panic("{e}")
-      }
+    on_machine(() => {
+      var download = Download.start("story", "teaching")
+      _ = ok("add-speaker story --speaker Ana")
+      expect download.finish() fails _
     })
 
     expect ok("copies").starts_with("recall\tcopy 1\tstory")
@@ -146,14 +140,10 @@ test "a new speaker cuts off a download" with scenarios {
 test "a withdrawal cuts off a slow client, however much it has been sent" with scenarios {
   with_daemon(main.main, () => {
     share("long", "a".repeat(each(10, 1 << 20)), "Mere", ["teaching"])
-    main_host().run_function(() => {
-      {
-        var download = Download.start("long", "teaching")
-        expect ok("withdraw Mere").contains("recall\tcopy 1\tlong")
-        expect download.finish() fails _
-      } catch e {
-        panic("{e}")
-      }
+    on_machine(() => {
+      var download = Download.start("long", "teaching")
+      expect ok("withdraw Mere").contains("recall\tcopy 1\tlong")
+      expect download.finish() fails _
     })
   })
 }
@@ -163,24 +153,20 @@ test "among several downloads, a withdrawal cuts off just the one that it recall
     share_recordings()
     withdrawals = ["Mere --use teaching", "Mere --use research", "Hēmi"]
     recalled = each(0..3)
-    main_host().run_function(() => {
-      {
-        var downloads = [
-          Download.start("story", "teaching"),
-          Download.start("story", "research"),
-          Download.start("song", "teaching"),
-        ]
+    on_machine(() => {
+      var downloads = [
+        Download.start("story", "teaching"),
+        Download.start("story", "research"),
+        Download.start("song", "teaching"),
+      ]
 
-        expect ok("withdraw {withdrawals[recalled]}").contains("recall\tcopy {recalled + 1}\t")
-        for id in 0..3 {
-          if id == recalled {
-            expect downloads[id].finish() fails _
-          } else {
-            expect downloads[id].finish() == :done("handed out as copy {id + 1}\n")
-          }
+      expect ok("withdraw {withdrawals[recalled]}").contains("recall\tcopy {recalled + 1}\t")
+      for id in 0..3 {
+        if id == recalled {
+          expect downloads[id].finish() fails _
+        } else {
+          expect downloads[id].finish() == :done("handed out as copy {id + 1}\n")
         }
-      } catch e {
-        panic("{e}")
       }
     })
   })
@@ -190,18 +176,14 @@ test "a withdrawal doesn't wait for a turn, and a download that's queued for one
     with scenarios {
   with_daemon(main_with_one_turn, () => {
     share_recordings()
-    main_host().run_function(() => {
-      {
-        var download = Download.start("song", "teaching")
-        queued = start_command("get story --use teaching --to Kura --out a")
-        expect queued.wait_for_exit(1m) is none
-        expect ok("withdraw Mere") == "permits\tmere\tstory\t(no uses)\n"
+    on_machine(() => {
+      var download = Download.start("song", "teaching")
+      queued = start_command("get story --use teaching --to Kura --out a")
+      expect queued.wait_for_exit(1m) is none
+      expect ok("withdraw Mere") == "permits\tmere\tstory\t(no uses)\n"
 
-        expect download.finish() == :done("handed out as copy 1\n")
-        expect queued.wait_for_exit(1m) == 1 and read_file("a") is none
-      } catch e {
-        panic("{e}")
-      }
+      expect download.finish() == :done("handed out as copy 1\n")
+      expect queued.wait_for_exit(1m) == 1 and read_file("a") is none
     })
   })
 }
@@ -241,20 +223,16 @@ test "no copy appears after a withdrawal is acknowledged, though its client is s
 test "a client that never finishes keeping its copy only delays a withdrawal" with scenarios {
   with_daemon(main.main, () => {
     share_recordings()
-    main_host().run_function(() => {
-      {
-        var download = Download.start("story", "teaching")
-        expect download.finish() == :done("handed out as copy 1\n")
+    on_machine(() => {
+      var download = Download.start("story", "teaching")
+      expect download.finish() == :done("handed out as copy 1\n")
 
-        withdrawal = start_command("withdraw Mere")
-        wait(19s)
-        expect withdrawal.exit_code() is none
-        expect run_command("get story --use teaching --to Kura --out a").exit_code == 1
-        expect withdrawal.wait_for_exit(2s) == 0
-        expect withdrawal.stdout().contains("recall\tcopy 1\tstory")
-      } catch e {
-        panic("{e}")
-      }
+      withdrawal = start_command("withdraw Mere")
+      wait(19s)
+      expect withdrawal.exit_code() is none
+      expect run_command("get story --use teaching --to Kura --out a").exit_code == 1
+      expect withdrawal.wait_for_exit(2s) == 0
+      expect withdrawal.stdout().contains("recall\tcopy 1\tstory")
     })
   })
 }

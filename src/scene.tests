@@ -94,9 +94,16 @@ fn masked(column: Str) -> Text {
   if time.parse(column) is not none { "T" } else { column }
 }
 
-pub fn files_in(folder: Str) -> Text {
-  main_host().run_function(() => io.list_names("data/{folder}").join(" ") catch e { panic("{e}") })
+pub fn first_columns(report: Str, count: Size) -> List<Text> {
+  report.lines().map(line => line.split('\t').list().first_items(count).join(" "))
 }
+
+// Runs steps that have to succeed, with the machine's disk and sockets.
+pub fn on_machine<R: Owned, E: Shown>(steps: fn() -> R fails E) -> R {
+  main_host().run_function(() => steps() catch e { panic("{e}") })
+}
+
+pub fn files_in(folder: Str) -> Text { on_machine(() => io.list_names("data/{folder}").join(" ")) }
 
 pub fn refused(reason: Str) -> CommandResult {
   CommandResult { exit_code: 1, stderr: "consent: {reason}\n" }
