@@ -1,4 +1,5 @@
 import random
+import ./draws { pick }
 
 const content = Content { size: 0, sha256: "" }
 const stamp = Stamp { at: Moment.epoch(), user: 0 }
@@ -112,8 +113,6 @@ fn Model.withdraw(edit self, speaker: Str, recording: Str, use: Str) {
     if not @permits(name, @made_from[name].0) { @set_aside.add(name) }
   }
 }
-
-fn pick(edit rng: random.Rng, names: [Text]) -> Text { names[rng.below(names.size)] }
 
 test "any history permits, sets aside and recalls what the model does" (seed: u16) {
   uses: List<Text> = ["research", "teaching"]

@@ -2,6 +2,7 @@
 // in NOTES.md. The model shares no code with the program.
 import random
 import server/scenarios { read_file, run_command }
+import ./draws { pick, pick_some }
 import ./main
 import ./scene { first_columns, ok, refused_as_alike, refused_for_wish, restart, rows, with_daemon }
 
@@ -59,17 +60,6 @@ fn Model.recordings_of(self, speaker: Str) -> List<Text> {
 
 fn Model.outputs(self) -> List<Text> {
   @files.keys().filter(name => @files[name].origin is :made(_, _))
-}
-
-fn pick(edit rng: random.Rng, names: [Text]) -> Text { names[rng.below(names.size)] }
-
-fn pick_some(edit rng: random.Rng, names: [Text]) -> List<Text> {
-  var picked = List<Text>()
-  for name in names {
-    if rng.below(2) == 0 { picked.push(name) }
-  }
-
-  picked
 }
 
 // One of the ways in which staff might type a speaker or a use.
@@ -165,7 +155,7 @@ fn Model.withdraw(edit self, edit rng: random.Rng, speaker: Str, recordings: [Te
   note = @next_note(edit rng)
   report = ok("withdraw {wishes(edit rng, speaker, recordings, uses)}{note_option(note)}")
 
-  covered = @recordings_of(speaker).filter(name => recordings.is_empty() or recordings.has(name))
+  covered = if recordings.is_empty() { @recordings_of(speaker) } else { copy recordings }
   @wishes.push(ModelWish { is_withdrawal: true, speaker, recordings: covered, uses, note })
   for name in covered {
     for use in all_uses {

@@ -2,6 +2,7 @@
 import random
 import server/scenarios { run_command }
 import ./consents { Permission, Stamp }
+import ./draws { pick_some }
 import ./ledger { Content }
 import ./main
 import ./scene { ok, refused, rows, share, with_daemon }
@@ -96,25 +97,15 @@ const use_kinds: Kinds =
 
 const recording_kinds: Kinds = Map.of_pairs([("b", 0), ("a", 0), ("B", 0), ("ā", 1), ("c", 2)])
 
-fn some_of(edit rng: random.Rng, names: [Text], percent: Int) -> List<Text> {
-  var picked = List<Text>()
-  for name in names {
-    if rng.below(100) < percent { picked.push(name) }
-  }
-
-  rng.shuffle(edit picked)
-  picked
-}
-
 const stamp = Stamp { at: Moment.epoch(), user: 0 }
 
 fn drawn_ledger(edit rng: random.Rng) -> Ledger {
   var drawn = Ledger.new()
   for recording, kind in recording_kinds {
-    speakers = some_of(edit rng, speaker_kinds.keys(), 60)
+    speakers = pick_some(edit rng, speaker_kinds.keys(), 60)
     drawn.add_recording(recording, speakers, Content { size: 1, sha256: "{kind}" })
     for speaker in speakers {
-      uses = some_of(edit rng, use_kinds.keys(), 60)
+      uses = pick_some(edit rng, use_kinds.keys(), 60)
       drawn.permit(Permission { speaker, recordings: [recording], uses }, stamp)
     }
   }
@@ -131,8 +122,8 @@ test "any withdrawal's list ends with just the alike yeses that it left, in orde
   var drawn = drawn_ledger(edit rng)
   for speaker in speaker_kinds.keys() {
     theirs = recording_kinds.keys().filter(name => drawn.consents.speaks_in(speaker, name))
-    recordings = some_of(edit rng, theirs, 30)
-    uses = some_of(edit rng, use_kinds.keys(), 30)
+    recordings = pick_some(edit rng, theirs, 30)
+    uses = pick_some(edit rng, use_kinds.keys(), 30)
     withdrawal = Withdrawal { speaker, recordings, uses }
     drawn.withdraw(withdrawal, stamp)
 

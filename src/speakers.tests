@@ -3,6 +3,7 @@ import random
 import sim
 import tasks
 import server/scenarios { read_file, run_command, set_disk_fault, wait }
+import ./draws { pick }
 import ./main
 import ./scene { make, ok, refused, refused_as_alike, restart, rows, share_a, with_daemon }
 
@@ -282,7 +283,7 @@ test "whichever names several staff add at once, just one of each likeness gets 
     ]
     drawn = List.filled_by(6, _ => {
       person = rng.below(spellings.size)
-      (person, spellings[person][rng.below(spellings[person].size)])
+      (person, pick(edit rng, spellings[person]))
     })
 
     _ = ok("add a story.wav --speaker '{drawn[0].1}'")
