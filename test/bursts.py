@@ -8,7 +8,6 @@ import contextlib
 import json
 import os
 import random
-import resource
 import signal
 import socket
 import subprocess
@@ -16,31 +15,16 @@ import tempfile
 import threading
 import time
 
-PROGRAM = os.environ["PROGRAM"]
+from helpers import PROGRAM, Daemon, allow_most_open_files, connect, consent, request_line
+
 FULL = "FULL" in os.environ
-os.environ["CONSENT_SOCKET"] = "socket"
-
-
-def consent(*words):
-    result = subprocess.run([PROGRAM, *words], capture_output=True, text=True, timeout=300)
-    assert result.returncode == 0, (words, result)
-    return result.stdout
 
 
 @contextlib.contextmanager
 def serving(open_files, size, jobs=2, memory="2G"):
     """Mere speaks in `a`, Tama in `b`, and Ana in `c`, which has `size` bytes."""
     with tempfile.TemporaryDirectory(dir=".") as folder, contextlib.chdir(folder):
-        daemon = subprocess.Popen(
-            [PROGRAM, "serve", "--data", "data", "--jobs", str(jobs)],
-            env={**os.environ, "STET_MEMORY": memory},
-            stderr=open("log", "w"),
-            preexec_fn=lambda: resource.setrlimit(resource.RLIMIT_NOFILE, (open_files, open_files)),
-        )
-        try:
-            while "listening" not in open("log").read():
-                assert daemon.poll() is None, open("log").read()
-                time.sleep(0.02)
+        with Daemon(jobs=jobs, open_files=open_files, memory=memory) as daemon:
             texts = [b"he korero", b"he karakia", os.urandom(size)]
             for name, speaker, text in zip("abc", ["Mere", "Tama", "Ana"], texts):
                 with open(name, "wb") as file:
@@ -48,10 +32,6 @@ def serving(open_files, size, jobs=2, memory="2G"):
                 consent("add", name, name, "--speaker", speaker)
                 consent("permit", speaker, "--recording", name, "--use", "teaching")
             yield daemon
-        finally:
-            daemon.send_signal(signal.SIGCONT)
-            daemon.terminate()
-            daemon.wait()
 
 
 @contextlib.contextmanager
@@ -100,14 +80,6 @@ def an_import_fails_nothing(command, count, speaker):
         assert "\tfailed\t" not in consent("list")
 
 
-def connect(**request):
-    connection = socket.socket(socket.AF_UNIX)
-    connection.connect("socket")
-    connection.settimeout(300)
-    connection.sendall(json.dumps(request).encode() + b"\n")
-    return connection
-
-
 def converse(kind, n, text, go):
     """A client with no process of its own. A transfer stalls halfway until `go` is set."""
     request = {
@@ -116,7 +88,7 @@ def converse(kind, n, text, go):
         "run": {"name": f"more-{n}", "use": "teaching", "inputs": ["c"], "command": ["true"]},
         "withdraw": {"speaker": "Tama"},
     }[kind]
-    with connect(request=kind, **request) as connection, connection.makefile("rb") as replies:
+    with connect(request_line(request=kind, **request)) as connection, connection.makefile("rb") as replies:
         reply = json.loads(replies.readline())
         if reply == "ready":
             connection.sendall(memoryview(text)[: len(text) // 2])
@@ -142,7 +114,7 @@ def any_crowd_is_served(seed, open_files, memory, room):
     with serving(open_files, 400_000, jobs, memory), contextlib.ExitStack() as stack:
         names = queue_jobs(min(6 * jobs, open_files // 10, 100), "0.3")
         consent("run", "long", "--use", "teaching", "--input", "a", "--", "sleep", "300")
-        waiting = [stack.enter_context(connect(request="wait", name="long")) for _ in range(waits)]
+        waiting = [stack.enter_context(connect(request_line(request="wait", name="long"))) for _ in range(waits)]
 
         text, go = open("c", "rb").read(), threading.Event()
         with concurrent.futures.ThreadPoolExecutor(len(kinds)) as pool:
@@ -155,7 +127,7 @@ def any_crowd_is_served(seed, open_files, memory, room):
         consent("cancel", "long")
         assert all(b"it was canceled" in connection.recv(1000) for connection in waiting)
         for name in names + [f"more-{n}" for n, kind in enumerate(kinds) if kind == "run"]:
-            with connect(request="wait", name=name) as connection:
+            with connect(request_line(request="wait", name=name)) as connection:
                 assert b"is ready" in (reply := connection.recv(1000)), reply
 
 
@@ -171,8 +143,7 @@ def a_full_backlog_only_delays():
             pass
 
 
-_, most_files = resource.getrlimit(resource.RLIMIT_NOFILE)
-resource.setrlimit(resource.RLIMIT_NOFILE, (most_files, most_files))
+most_files = allow_most_open_files()
 
 for command, count in [(add, 400), (get, 500)]:
     for speaker in ["Tama", "Mere"]:

@@ -5,41 +5,22 @@ import concurrent.futures
 import filecmp
 import json
 import os
-import socket
 import subprocess
 import time
 
-PROGRAM = os.environ["PROGRAM"]
+from helpers import Daemon, attempt, connect, consent, request_line
+
 SCALE = int(os.environ.get("SCALE", "1"))
-os.environ["CONSENT_SOCKET"] = "socket"
-
-
-def consent(*words, code=0):
-    result = subprocess.run([PROGRAM, *words], capture_output=True, text=True)
-    assert code is None or result.returncode == code, (words, result)
-    return result
-
-
-def start(log=None):
-    command = [PROGRAM, "serve", "--data", "data", "--jobs", "4"]
-    daemon = subprocess.Popen(command, stderr=log or open("log", "a"))
-    while consent("copies", code=None).returncode != 0:
-        assert daemon.poll() is None, open("log").read()
-        time.sleep(0.02)
-    return daemon
 
 
 def exchange(sent, timeout=None):
     """Talks to the socket directly, and returns the last reply."""
-    with socket.socket(socket.AF_UNIX) as connection:
-        connection.connect("socket")
-        connection.settimeout(timeout)
-        connection.sendall(sent)
+    with connect(sent, timeout) as connection:
         return json.loads(connection.makefile().readlines()[-1])
 
 
 def ask(then=b"", **request):
-    reply = exchange(json.dumps(request).encode() + b"\n" + then)
+    reply = exchange(request_line(**request) + then)
     assert "done" in reply, (request, reply)
     return reply["done"]
 
@@ -52,7 +33,7 @@ def timed(what, action):
 
 
 def bad_requests_change_nothing():
-    before = consent("list").stdout
+    before = consent("list")
     for line in [
         b"\xff",
         b'{"request":"withdraw","speaker":"mere","use":["teaching"]}',
@@ -63,7 +44,7 @@ def bad_requests_change_nothing():
         b'{"request":"run","name":"x","use":"teaching","inputs":[],"command":["true"]}',
     ]:
         assert "failed" in exchange(line + b"\n"), line
-    assert consent("list").stdout == before
+    assert consent("list") == before
 
 
 def large_recording():
@@ -83,19 +64,19 @@ def large_recording():
 
 
 def fetch_when_ready(name):
-    consent("wait", name, code=None)
-    return consent("get", name, "--use", "teaching", "--to", "kura", "--out", name, code=None)
+    attempt("wait", name)
+    return attempt("get", name, "--use", "teaching", "--to", "kura", "--out", name)
 
 
 def withdrawals_race_with_jobs():
     with concurrent.futures.ThreadPoolExecutor(8) as pool:
-        for attempt in range(40):
+        for trial in range(40):
             ask(request="permit", speaker="mere", recordings=["story"], uses=["teaching"], again=True)
-            names = [f"clip-{attempt}-{n}" for n in range(8)]
+            names = [f"clip-{trial}-{n}" for n in range(8)]
             for name in names:
                 ask(request="run", name=name, use="teaching", inputs=["story"], command=["cat", "story"])
             fetches = [pool.submit(fetch_when_ready, name) for name in names]
-            time.sleep(attempt * 0.002)
+            time.sleep(trial * 0.002)
             report = ask(request="withdraw", speaker="mere", recordings=["story"])
             assert os.listdir("data/derived") == os.listdir("data/scratch") == []
             for name, fetch in zip(names, fetches):
@@ -127,18 +108,18 @@ def large_account():
     numbers = []
     for n, name in enumerate(names):
         receipt = consent("get", name, "--use", "teaching", "--to", f"kura {n % 12}", "--out", name)
-        numbers.append(receipt.stdout.split()[-1])
+        numbers.append(receipt.split()[-1])
     for name in names:
         ask(request="withdraw", speaker="kuia", recordings=[name], uses=["teaching"])
 
     everything = [word for name in names for word in ["--recording", name]]
     timed("permit", lambda: consent("permit", "kuia", *everything, "--use", "research"))
     consent("permit", "kuia", *everything, "--use", "teaching", code=1)
-    assert timed("open copies", lambda: consent("copies", "--open")).stdout.count("\tkuia-") == len(names)
+    assert timed("open copies", lambda: consent("copies", "--open")).count("\tkuia-") == len(names)
     timed("settle", lambda: consent("settle", *numbers, "--note", "returned"))
-    assert "\tkuia-" not in consent("copies", "--open").stdout
+    assert "\tkuia-" not in consent("copies", "--open")
 
-    account = timed("account", lambda: consent("account", "kuia").stdout)
+    account = timed("account", lambda: consent("account", "kuia"))
     kinds = collections.Counter(line.split("\t")[0] for line in account.splitlines())
     each = len(names)
     assert kinds == {"permits": each, "gave": 2 * each, "withdrew": each, "settled": each}, kinds
@@ -156,18 +137,18 @@ def many_speakers():
         *permits, job = [line.split("\t") for line in report.splitlines()]
         assert [line[1] for line in permits] == sorted(names) and job[::2] == ["stopped", "minutes"]
     slips = [name.replace(" ", "") for name in names]
-    line = json.dumps({"request": "add_speaker", "recording": "hui", "speakers": slips}).encode() + b"\n"
+    line = request_line(request="add_speaker", recording="hui", speakers=slips)
     assert timed("alike speakers", lambda: exchange(line))["refused"].count("is like") == len(names)
     assert os.listdir("data/scratch") == []
-    assert "stopped\t" in consent("account", names[-1]).stdout
+    assert "stopped\t" in consent("account", names[-1])
 
-    shown = consent("show", "hui").stdout
+    shown = consent("show", "hui")
     assert [line.split("\t")[1] for line in shown.splitlines()[2:]] == ["mere", *names]
     return shown
 
 
 def unread_log_holds_nothing_up():
-    daemon = start(log=subprocess.PIPE)
+    daemon = Daemon(jobs=4, log=subprocess.PIPE)
     try:
         for _ in range(5000):
             assert "failed" in exchange(b"this is logged\n", timeout=20)
@@ -177,8 +158,7 @@ def unread_log_holds_nothing_up():
         daemon.wait()
 
 
-daemon = start()
-try:
+with Daemon(jobs=4) as daemon:
     ask(request="add", name="story", speakers=["mere"], size=2, then=b'hi"whole"\n')
     bad_requests_change_nothing()
     large_recording()
@@ -186,15 +166,12 @@ try:
     timed("large ledger", large_ledger)
     account = timed("large account", large_account)
     shown = many_speakers()
-    listing = timed("list", lambda: consent("list").stdout)
+    listing = timed("list", lambda: consent("list"))
     daemon.kill()
-    daemon.wait()
-    daemon = timed("restart", start)
-    assert consent("list").stdout == listing
-    assert consent("account", "kuia").stdout == account
-    assert consent("show", "hui").stdout == shown
-finally:
-    daemon.terminate()
-    daemon.wait()
+
+with timed("restart", lambda: Daemon(jobs=4, timeout=30 * SCALE)):
+    assert consent("list") == listing
+    assert consent("account", "kuia") == account
+    assert consent("show", "hui") == shown
 
 unread_log_holds_nothing_up()

@@ -2,28 +2,16 @@
 """Opens more waits than the daemon has room for, under real limits on open files."""
 import collections
 import contextlib
+import functools
 import os
-import resource
-import socket
 import subprocess
 import tempfile
-import time
 
-PROGRAM = os.environ["PROGRAM"]
-os.environ["CONSENT_SOCKET"] = "socket"
+import helpers
+from helpers import PROGRAM, Daemon, allow_most_open_files, connect, eventually, request_line
 
-
-def consent(*words):
-    result = subprocess.run([PROGRAM, *words], capture_output=True, text=True, timeout=5)
-    assert result.returncode == 0, (words, result)
-    return result.stdout
-
-
-def eventually(what, test):
-    deadline = time.monotonic() + 30
-    while not test():
-        assert time.monotonic() < deadline, what
-        time.sleep(0.05)
+# However many are waiting, every other command is answered promptly.
+consent = functools.partial(helpers.consent, timeout=5)
 
 
 def run(name, *command):
@@ -68,10 +56,8 @@ def real_clients(count, room):
 def bare_connections(count, room):
     """These cost less than a process each."""
     with contextlib.ExitStack() as stack:
-        connections = [stack.enter_context(socket.socket(socket.AF_UNIX)) for _ in range(count)]
-        for connection in connections:
-            connection.connect("socket")
-            connection.sendall(b'{"request":"wait","name":"long"}\n')
+        line = request_line(request="wait", name="long")
+        connections = [stack.enter_context(connect(line)) for _ in range(count)]
         others_are_answered()
 
         replies = collections.Counter(connection.recv(1000) for connection in connections)
@@ -82,24 +68,12 @@ def bare_connections(count, room):
 
 
 def crowd(open_files, clients, count, room, memory="2G"):
-    with tempfile.TemporaryDirectory(dir=".") as data, open("log", "w") as log:
-        daemon = subprocess.Popen(
-            [PROGRAM, "serve", "--data", data],
-            stderr=log,
-            env={**os.environ, "STET_MEMORY": memory},
-            preexec_fn=lambda: resource.setrlimit(resource.RLIMIT_NOFILE, (open_files, open_files)),
-        )
-        try:
-            eventually("the daemon starts", lambda: "listening" in open("log").read())
-            start_jobs()
-            clients(count, room)
-        finally:
-            daemon.terminate()
-            daemon.wait()
+    with tempfile.TemporaryDirectory(dir=".") as data, Daemon(data, open_files=open_files, memory=memory):
+        start_jobs()
+        clients(count, room)
 
 
-_, most_files = resource.getrlimit(resource.RLIMIT_NOFILE)
-resource.setrlimit(resource.RLIMIT_NOFILE, (most_files, most_files))
+most_files = allow_most_open_files()
 
 crowd(1024, real_clients, count=1100, room=256)
 if most_files < 20_000:
