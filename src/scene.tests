@@ -50,8 +50,12 @@ pub fn with_daemon(main: concurrent fn() -> u8, steps: fn()) {
 
 pub fn start_daemon() -> HostProcess {
   daemon = start_command("serve --data data")
-  expect becomes_true(1m, () => daemon.stderr().contains("listening"))
+  expect starts_listening(daemon)
   daemon
+}
+
+pub fn starts_listening(daemon: HostProcess) -> Bool {
+  becomes_true(1m, () => daemon.stderr().contains("listening"))
 }
 
 // Returns what the daemon said.
