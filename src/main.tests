@@ -1,5 +1,10 @@
-import server/scenarios { read_file, run_command, set_disk_fault, wait }
-import ./scene { ok, refused, restart, share_a, share_recordings, with_daemon }
+import server/scenarios {
+  CommandResult, read_file, run_command, set_disk_fault, start_command, wait,
+}
+import ./scene {
+  limit_open_files, ok, refused, restart, share_a, share_recordings, starts_listening, with_daemon,
+  with_machine,
+}
 
 test "a recording permits nothing at first, and outlasts a power cut" with scenarios {
   with_daemon(main, () => {
@@ -23,6 +28,38 @@ test "a recording needs a speaker, a file and a name of its own" with scenarios 
 test "a staff group has to be one that Linux can have" with scenarios {
   with_daemon(main, () => {
     expect run_command("serve --data other --staff-group 4294967295").exit_code == 2
+  })
+}
+
+fn main_with_1024_files() -> u8 {
+  limit_open_files(1024)
+  main()
+}
+
+test "a --jobs that's too large for the limit on open files is cut, and that's logged"
+    with scenarios {
+  with_machine(main_with_1024_files, () => {
+    started = start_command("serve --data data --jobs 1000")
+    expect starts_listening(started)
+    (earlier, _) = started.stderr().cut_text("listening")
+    expect earlier.contains("there are only enough open files to run 80 jobs at once")
+  })
+}
+
+test "--tools can't be given with --fence" with scenarios {
+  with_machine(main, () => {
+    result = run_command("serve --data x --tools models --fence wrapper")
+    expect result.exit_code == 2
+    expect result.stderr.contains("--tools is for the sandbox, which --fence replaces")
+  })
+}
+
+test "a command needs to be told where the socket is" with scenarios {
+  scenarios.run(main, autostart: false, () => {
+    expect run_command("list") == CommandResult {
+      exit_code: 3,
+      stderr: "consent: set CONSENT_SOCKET to the socket's path\n",
+    }
   })
 }
 

@@ -3,11 +3,10 @@ import io
 import net
 import sha256
 import tasks
-import unix
 import server/scenarios { read_file, run_command, set_disk_fault, start_command, wait, write_file }
 import ./main
 import ./protocol
-import ./scene { ok, on_machine, refused, share, share_recordings, with_daemon }
+import ./scene { limit_open_files, ok, on_machine, refused, share, share_recordings, with_daemon }
 
 test "a copy is handed out only for a permitted use, and a withdrawal lists it" with scenarios {
   with_daemon(main.main, () => {
@@ -189,7 +188,7 @@ test "a withdrawal doesn't wait for a turn, and a download that's queued for one
 }
 
 fn main_with_one_turn() -> u8 {
-  expect unix.ProcessControl.set_resource_limit(:files, 64, 64) is :done
+  limit_open_files(64)
   main.main()
 }
 

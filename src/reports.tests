@@ -1,11 +1,84 @@
-// What a withdrawal says that it may have missed.
+// The reports' lines and their order, and what a withdrawal says that it may have missed.
 import random
 import server/scenarios { run_command }
 import ./consents { Permission, Stamp }
 import ./draws { pick_some }
 import ./ledger { Content }
 import ./main
-import ./scene { ok, refused, rows, share, with_daemon }
+import ./scene { add, make, ok, refused, rows, share, share_b_then_a, with_daemon }
+
+test "an output is shown with its job, inputs and recordings, even once it's set aside"
+    with scenarios {
+  with_daemon(main.main, () => {
+    share_b_then_a()
+    make("clip", ["b"])
+    make("lesson", ["clip", "a"])
+    shown = rows("show lesson")
+    expect shown == [
+      "name | lesson",
+      "permits | radio, teaching",
+      "job | 1 | ready",
+      "made for | teaching",
+      `command | ["cat","clip","a"]`,
+      "input | clip",
+      "input | a",
+      "recording | b",
+      "recording | a",
+    ]
+
+    _ = ok("withdraw Mere --recording b --use teaching")
+    expect rows("show lesson")
+      == ["name | lesson", "permits | (no uses)", "job | 1 | set aside"] + shown[3..]
+  })
+}
+
+// The recordings that the command's `permits` lines are for.
+fn recordings_in(command: Str) -> Text {
+  rows(command)
+    .filter_map(row => Text((try row.strip_prefix("permits | mere | ")).cut(' ').0))
+    .join(" ")
+}
+
+test "a wish's recordings are in the order typed or else added, and an account's are sorted"
+    with scenarios {
+  with_daemon(main.main, () => {
+    share_b_then_a()
+    expect recordings_in("permit Mere --recording b --recording a --recording b --use radio")
+      == "b a b"
+    expect recordings_in("withdraw Mere --use radio") == "b a"
+    expect recordings_in("withdraw Mere --recording a --recording b --recording a --use radio")
+      == "a b"
+    expect recordings_in("account Mere") == "a b"
+  })
+}
+
+test "a name that was reused is listed once, and a withdrawal lists each job that had it"
+    with scenarios {
+  with_daemon(main.main, () => {
+    share_b_then_a()
+    for name in ["x", "y"] {
+      _ = ok("run {name} --use teaching --input a -- cat absent")
+      expect run_command("wait {name}").exit_code == 1
+    }
+
+    for name in ["z", "x"] { make(name, ["a"]) }
+    add("y", ["Tama"])
+    expect rows("list") == [
+      "b | original | radio, teaching",
+      "a | original | radio, teaching",
+      "y | original | (no uses)",
+      "x | ready | radio, teaching",
+      "z | ready | radio, teaching",
+    ]
+    expect rows("withdraw Mere --recording a") == [
+      "permits | mere | a | (no uses)",
+      "set aside | job 0 | x",
+      "set aside | job 1 | y",
+      "set aside | job 2 | z",
+      "set aside | job 3 | x",
+    ]
+  })
+}
 
 fn share_near_spellings() {
   share("a", "a", "Hēmi", ["teaching", "research"])

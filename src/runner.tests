@@ -1,6 +1,6 @@
 import server/scenarios { read_file, run_command, wait }
 import ./main
-import ./scene { make, ok, refused, restart, share_recordings, with_daemon }
+import ./scene { make, ok, refused, restart, share_b_then_a, share_recordings, with_daemon }
 
 test "a job's output permits only what all of its inputs do" with scenarios {
   with_daemon(main.main, () => {
@@ -80,5 +80,35 @@ test "a failed command's errors have its inputs' restrictions" with scenarios {
 
     expect ok("withdraw Hēmi").contains("set aside\tjob 0\tclip\nrecall\tcopy 1\tclip\tradio\tAna")
     expect run_command("errors clip --use radio --to Ana").exit_code == 1
+  })
+}
+
+test "just the last 64 KiB of a failed command's errors are kept" with scenarios {
+  with_daemon(main.main, () => {
+    share_b_then_a()
+    _ = ok("run bad --use teaching --input a -- noisy")
+    expect run_command("wait bad") == refused("bad failed: exit code 7")
+    expect ok("errors bad --use teaching --to Ana") == "x".repeat(65_532) + "END\n"
+  })
+}
+
+test "a command that names the wrong kind of thing says so, and hands nothing out" with scenarios {
+  with_daemon(main.main, () => {
+    share_b_then_a()
+    make("clip", ["a"])
+    expect ok("run slow --use teaching --input a -- slow") == "queued slow\n"
+    expect ok("cancel slow") == "canceled slow\n"
+
+    for command in ["wait", "cancel"] {
+      expect run_command("{command} a") == refused("a is a recording, and not a job")
+    }
+
+    for name in ["a", "clip", "slow"] {
+      expect run_command("errors {name} --use teaching --to Ana")
+        == refused("{name} isn't a job whose command failed")
+    }
+
+    expect run_command("show absent") == refused("nothing is named absent")
+    expect ok("copies") == ""
   })
 }

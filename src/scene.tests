@@ -2,6 +2,7 @@
 import io
 import tasks
 import time
+import unix
 import server/scenarios {
   CommandResult, HostProcess, becomes_true, main_host, power_loss, run_command, start_command,
   write_file,
@@ -10,8 +11,8 @@ import server/scenarios {
 const recordings: [(Str, [u8])] = [("story.wav", "he kōrero\n"), ("song.wav", "he waiata\n")]
 
 // Stands in for a confined command. `cat NAME...` takes a second to print its inputs, `slow` takes
-// an hour, `broken NAME` prints its input as an error, `echo` prints its words, and `date` the
-// time.
+// an hour, `broken NAME` prints its input as an error, `noisy` fails with 70 KB of errors, `echo`
+// prints its words, and `date` the time.
 fn fake_command() -> u8 {
   words = Env.args().map(word => "{word}")
   ["confine", "--", program, ..] = words.map(word => word[..]) else panic("it's run by confine")
@@ -19,6 +20,11 @@ fn fake_command() -> u8 {
   if program == "echo" {
     Console.print(words[3..].join(" "))
     return 0
+  }
+
+  if program == "noisy" {
+    io.print_error("x".repeat(70_000) + "END")
+    return 7
   }
 
   for name in words[3..] {
@@ -46,6 +52,11 @@ pub fn with_daemon(main: concurrent fn() -> u8, steps: fn()) {
     _ = start_daemon()
     steps()
   })
+}
+
+// For a test's own `main`, to call before the real one.
+pub fn limit_open_files(count: Size) {
+  expect unix.ProcessControl.set_resource_limit(:files, count, count) is :done
 }
 
 pub fn start_daemon() -> HostProcess {
@@ -157,4 +168,11 @@ pub fn share_recordings() {
 pub fn share_a() {
   _ = ok("add a story.wav --speaker Mere")
   _ = ok("permit Mere --recording a --use teaching")
+}
+
+// Mere permits teaching and radio for `b` and `a`, which aren't added in byte order.
+pub fn share_b_then_a() {
+  add("b", ["Mere"], "he karakia")
+  add("a", ["Mere"], "he korero")
+  _ = ok("permit Mere --recording a --recording b --use teaching --use radio")
 }

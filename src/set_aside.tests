@@ -1,10 +1,12 @@
 // Which files move to set-aside/, and the names that they get there.
+import io
 import random
-import server/scenarios { read_file, start_command, wait, write_file }
+import server/scenarios { read_file, run_command, start_command, wait, write_file }
 import ./damage { Earlier, right_now, start_without_tally }
 import ./main
 import ./scene {
-  Stop, files_in, make, ok, refused_start, restart, rows, share_a, stop, with_daemon,
+  Stop, files_in, make, ok, on_machine, refused_start, restart, rows, share, share_a,
+  share_b_then_a, stop, with_daemon,
 }
 
 // What each of the folder's files holds, by name.
@@ -15,6 +17,40 @@ fn texts_in(folder: Str) -> Map<Text, Text> {
   }
 
   texts
+}
+
+test "an empty output is handed out and set aside like any other" with scenarios {
+  with_daemon(main.main, () => {
+    share("e", "", "Mere", ["teaching"])
+    make("clip", ["e"])
+    expect ok("get clip --use teaching --to Kura --out o") == "handed out as copy 1\n"
+    expect read_file("o") == ""
+    expect rows("withdraw Mere") == [
+      "permits | mere | e | (no uses)",
+      "set aside | job 0 | clip",
+      "recall | copy 1 | clip | teaching | Kura | T | U",
+    ]
+    expect read_file("data/set-aside/0") == ""
+  })
+}
+
+test "while set-aside/ is missing, neither an added speaker nor a withdrawal is acknowledged"
+    with scenarios {
+  with_daemon(main.main, () => {
+    share_b_then_a()
+    make("clip", ["a"])
+    on_machine(() => io.remove("data/set-aside"))
+    addition: Str = "add-speaker a --speaker Ana"
+    for (command, noun) in [(addition, "addition"), ("withdraw Mere", "withdrawal")] {
+      result = run_command(command)
+      expect result.exit_code == 3
+      expect result.stderr.contains("the {noun} is in force, but its files aren't set aside yet")
+    }
+
+    on_machine(() => io.make_folders("data/set-aside"))
+    expect rows(addition) == ["permits | ana | a | (no uses)", "set aside | job 0 | clip"]
+    expect read_file("data/set-aside/0") == "he korero"
+  })
 }
 
 test "a journal that lost a job and a recording is refused, and then the output is set aside"

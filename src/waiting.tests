@@ -1,12 +1,11 @@
 import random
-import unix
 import server/scenarios { HostProcess, start_command, wait }
 import ./main
-import ./scene { make, ok, share_recordings, with_daemon }
+import ./scene { limit_open_files, make, ok, share_recordings, with_daemon }
 
 // This leaves the daemon room for four waits, and for one other client.
 fn main_with_few_files() -> u8 {
-  expect unix.ProcessControl.set_resource_limit(:files, 16, 16) is :done
+  limit_open_files(16)
   main.main()
 }
 
