@@ -17,6 +17,7 @@ import ./protocol { Add, AddSpeaker, Get, Permit, Reply, Request, Run, Settle, W
 import ./release
 import ./runner
 import ./sandbox { Confinement }
+import ./set_aside { Mover, SettingAside }
 import ./vault { Draft, Vault, check_is_unused }
 import ./waiting { Room, Waiting }
 import ./work
@@ -24,15 +25,13 @@ import ./work
 // Only this user may connect, and the members of `staff_group`.
 pub data Options { staff_group: Int?, max_running: Size, confinement: Confinement }
 
-// Whatever opens files for a client waits for a turn, so that a crowd can't use them all up.
-// Withdrawals have turns of their own, since a transfer's may last for a long time.
+// An `add`, a `get` or an `errors` waits for a turn, so that a crowd can't use up the open files.
 shared port Transfers = Semaphore
-shared port SettingAside = Semaphore
 
 // Serves until the task is canceled.
 pub fn serve(data: Path, socket: Path, options: Options) {
-  // Before anyone can connect, a withdrawal that a crash cut short is finished, and the outputs of
-  // lost jobs are set aside.
+  // Before anyone can connect, a withdrawal or an added speaker that a crash cut short is finished,
+  // and the outputs of lost jobs are set aside.
   claim before listen(_, _) {
     Vault.set_aside returned _ and Vault.set_aside_unknown returned _
   }
@@ -56,10 +55,9 @@ pub fn serve(data: Path, socket: Path, options: Options) {
   with Office = Books.open(data),
       Waiting = Room.new(at_once.waits),
       Transfers = Semaphore.new(at_once.transfers),
-      SettingAside = Semaphore.new(1) {
+      SettingAside = Mover.new() {
     vault = Vault.open(data)
-    vault.set_aside_unknown(id => Office.has_job(id))
-    vault.set_aside(id => Office.is_withdrawn(id))
+    set_aside.at_start(vault)
     _serving = serving.begin()  // A log line that isn't read in time is dropped from here on.
     listener = listen(socket, options.staff_group)
     Log.line("listening on {socket.display()}")
@@ -70,7 +68,7 @@ pub fn serve(data: Path, socket: Path, options: Options) {
         client => answer(vault, client),
       ),
       () => runner.run_jobs(vault, options.confinement, at_once.jobs),
-      () => keep_retrying(vault),
+      () => set_aside.keep_retrying(vault),
     )
   }
 }
@@ -89,29 +87,6 @@ fn listen(socket: Path, staff_group: Int?) -> net.Conn {
   }
 
   listener
-}
-
-// Finishes any withdrawal that the disk interrupted, in case nobody repeats it.
-fn keep_retrying(vault: Vault) {
-  while tasks.sleep(5s) is :woke {
-    Office.catch_up() catch e {
-      Log.line("still not saved: {e}")
-      continue
-    }
-
-    if Office.take_postponed_set_aside() {
-      set_files_aside(vault) catch e { Log.line("still not set aside: {e}") }
-    }
-  }
-}
-
-// A job that's being stopped may still leave a file, so this waits for those first.
-fn set_files_aside(vault: Vault) {
-  work.wait_for_stopped()
-  with_permit(SettingAside, () => vault.set_aside(id => Office.is_withdrawn(id))) catch e {
-    Office.postpone_set_aside()
-    fail e
-  }
 }
 
 fn answer(vault: Vault, take client: net.Conn) {
@@ -184,13 +159,15 @@ fn handle(vault: Vault, edit wire: Wire, user: Int) {
   claim before Wire.send<Reply>(_, reply) {
     if reply is :done(_) {
       last Wire.receive<Request> returned request and match request {
-        :add_speaker(_) => add_speaker returned _
-        :withdraw(_) => withdraw returned _
+        :add_speaker(_) | :withdraw(_) => set_aside.restrict returned _
         :add(_) | :permit(_) | :run(_) | :cancel(_) | :settle(_) => Office.commit returned _
         else => true
       }
     }
   } except [Office.hand_out]
+
+  // It moves files only through `restrict`, which has the claims on the order of those steps.
+  claim never uses Vault.set_aside except [set_aside.restrict]
 
   text = match wire.receive<Request>() {
     :add(request) => with_permit(Transfers, () => add(vault, edit wire, request, user))
@@ -235,11 +212,6 @@ fn add(vault: Vault, edit wire: Wire, request: Add, user: Int) -> Text {
 }
 
 fn add_speaker(vault: Vault, request: AddSpeaker, user: Int) -> Text {
-  // It's acknowledged only once it's saved, the affected work has ended and the files have moved.
-  claim if succeeds { Office.commit returned _ and Vault.set_aside returned _ }
-  claim before Vault.set_aside(_, _) { work.wait_for_stopped returned _ }
-  claim before work.wait_for_stopped() { Office.commit returned _ }
-
   // Nothing is added until the names have been checked, unless staff say that they mean them.
   claim before Office.commit(change, _) {
     change is :add_speakers(recording, named)
@@ -251,7 +223,7 @@ fn add_speaker(vault: Vault, request: AddSpeaker, user: Int) -> Text {
   if not request.someone_else { Office.check_none_alike(request.recording, speakers) }
 
   // This is committed even if nobody is new, since it may repeat one that was never finished.
-  restrict(vault, :add_speakers(request.recording, speakers), user, "addition")
+  set_aside.restrict(vault, :add_speakers(request.recording, speakers), user, "addition")
   Office.report(:speakers(request.recording, speakers))
 }
 
@@ -277,11 +249,6 @@ fn withdraw(vault: Vault, request: Withdraw, user: Int) -> Text {
     topic is :withdrawal(reported) and Office.commit(:withdraw(reported)) returned _
   }
 
-  // It's acknowledged only once it's saved, the affected work has ended and the files have moved.
-  claim if succeeds { Office.commit returned _ and Vault.set_aside returned _ }
-  claim before Vault.set_aside(_, _) { work.wait_for_stopped returned _ }
-  claim before work.wait_for_stopped() { Office.commit returned _ }
-
   withdrawal = Withdrawal {
     speaker: names.key(request.speaker),
     recordings: request.recordings.map(name => Text(name)),
@@ -289,22 +256,8 @@ fn withdraw(vault: Vault, request: Withdraw, user: Int) -> Text {
     note: request.note,
   }
 
-  restrict(vault, :withdraw(withdrawal), user, "withdrawal")
+  set_aside.restrict(vault, :withdraw(withdrawal), user, "withdrawal")
   Office.report(:withdrawal(withdrawal))
-}
-
-// Commits a change that takes permission away, and sets aside the files that depended on it.
-fn restrict(vault: Vault, change: Change, user: Int, noun: LogLine) {
-  Office.commit(change, user) catch error.Error(e) {
-    Office.postpone_set_aside()
-    fail error.other("the {noun} is in force, but isn't saved yet, so repeat it: {e}")
-  }
-
-  set_files_aside(vault) catch e {
-    fail error.other(
-      "the {noun} is in force, but its files aren't set aside yet, so repeat it: {e}"
-    )
-  }
 }
 
 fn settle(request: Settle, user: Int) -> Text {

@@ -43,8 +43,6 @@ pub shared port Office = Books {
   allows,
   is_underway,
   stopping,
-  postpone_set_aside,
-  take_postponed_set_aside,
 }
 
 pub type Books {
@@ -56,8 +54,6 @@ pub type Books {
   underway: Set<Work> = Set(),
   // Each job before this one has been given to the runner, or doesn't need to be.
   unassigned_from: JobId = 0,
-  // The disk kept a withdrawal from moving its files.
-  is_set_aside_postponed: Bool = false,
 }
 
 // Whether a daemon has started in the folder. If both of the journal's files are missing or empty,
@@ -304,10 +300,4 @@ pub fn Books.stopping(self) -> List<Work> {
 pub fn Books.finish(edit self, work: Work) {
   @underway.swap_remove(work)
   changed.wake_all()
-}
-
-pub fn Books.postpone_set_aside(edit self) { @is_set_aside_postponed = true }
-
-pub fn Books.take_postponed_set_aside(edit self) -> Bool {
-  replace(edit @is_set_aside_postponed, false)
 }
