@@ -14,6 +14,8 @@ import ./ledger
 import ./names { Label, Name }
 import ./office
 import ./protocol { Labels, Named, Names, Numbers, Words }
+import ./request_spec
+import ./requests
 import ./runner
 import ./sandbox
 import ./vault
@@ -23,14 +25,14 @@ import ./vault
 claim before office.Books.commit(_, change, _) {
   if change is :add_speakers(_, _) | :permit(_) | :withdraw(_) | :settle(_, _) {
     any protocol.Wire.receive<protocol.Request> returned request {
-      daemon.asks_for(request, change)
+      request_spec.asks_for(request, change)
     }
   }
 }
 
 // That could be any earlier request, so this keeps other code from repeating a permission that has
 // since been withdrawn. Each of these two has a claim about what it commits.
-claim never uses office.Books.commit except [daemon.handle, runner.run_job]
+claim never uses office.Books.commit except [requests.handle, runner.run_job]
 
 // The ledger changes only by a commit, or by replaying the journal of earlier ones.
 claim never uses changes.apply except [office.Books.commit, office.Books.open]
