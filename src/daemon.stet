@@ -15,6 +15,7 @@ import ./sandbox { Confinement }
 import ./set_aside { Mover, SettingAside }
 import ./vault { Vault, check_is_unused }
 import ./waiting { Room, Waiting }
+import ./work { Roster, Underway }
 
 // Only this user may connect, and the members of `staff_group`.
 pub data Options { staff_group: Int?, max_running: Size, confinement: Confinement }
@@ -44,6 +45,7 @@ pub fn serve(data: Path, socket: Path, options: Options) {
   }
 
   with Office = Books.open(data),
+      Underway = Roster.new(),
       Waiting = Room.new(at_once.waits),
       Transfers = Semaphore.new(at_once.transfers),
       SettingAside = Mover.new() {

@@ -10,6 +10,7 @@ import ./consents { Stamp, mentions }
 import ./ledger { Content, CopyId, FileId, Handout, JobId, Ledger }
 import ./reports
 import ./tally { Tally }
+import ./work { Work }
 
 // `user` is the Unix user who asked for the change.
 data Entry { at: Moment, user: Int?, change: Change }
@@ -18,10 +19,7 @@ Entry is Bytes { is_saved = true }
 
 fn Entry.stamp(self) -> Stamp { Stamp { at: @at, user: @user } }
 
-// Something that takes a while, and needs permission for all of that time.
-pub type Work = running(JobId) | sending(CopyId)
-
-// This is woken by each change to the ledger, and when some work ends.
+// This is woken by each change to the ledger.
 pub const changed = tasks.Notify.new()
 
 pub shared port Office = Books {
@@ -38,11 +36,7 @@ pub shared port Office = Books {
   next_job,
   has_job,
   is_withdrawn,
-  begin,
-  finish,
   allows,
-  is_underway,
-  stopping,
 }
 
 pub type Books {
@@ -51,7 +45,6 @@ pub type Books {
   entry_count: Int,
   tally: Tally,
   unsaved: Deque<List<u8>> = Deque(),
-  underway: Set<Work> = Set(),
   // Each job before this one has been given to the runner, or doesn't need to be.
   unassigned_from: JobId = 0,
 }
@@ -286,18 +279,4 @@ pub fn Books.allows(self, work: Work) -> Bool {
     :running(id) => @ledger.is_pending(id)
     :sending(id) => not @ledger.copies[id].is_recalled
   }
-}
-
-pub fn Books.begin(edit self, work: Work) { @underway.add(work) }
-pub fn Books.is_underway(self, work: Work) -> Bool { @underway.has(work) }
-
-pub fn Books.stopping(self) -> List<Work> {
-  claim every work in @underway { result.has(work) == not @allows(work) }
-
-  @underway.keys().filter(work => not @allows(work))
-}
-
-pub fn Books.finish(edit self, work: Work) {
-  @underway.swap_remove(work)
-  changed.wake_all()
 }
