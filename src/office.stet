@@ -22,21 +22,22 @@ fn Entry.stamp(self) -> Stamp { Stamp { at: @at, user: @user } }
 // This is woken by each change to the ledger.
 pub const changed = tasks.Notify.new()
 
+// Only the first three change anything. The others ask about the ledger as it stands.
 pub shared port Office = Books {
+  commit,
+  hand_out,
+  catch_up,
   check,
   check_none_alike,
-  commit,
-  catch_up,
-  report,
+  check_made,
   find_made,
   find_errors,
   find_job,
-  check_made,
-  hand_out,
-  next_job,
-  has_job,
+  job_count,
+  assignment,
   is_withdrawn,
   allows,
+  report,
 }
 
 pub type Books {
@@ -44,9 +45,8 @@ pub type Books {
   journal: wal.BlockingLog,
   entry_count: Int,
   tally: Tally,
+  // Entries that are in force, but that the disk hasn't accepted yet.
   unsaved: Deque<List<u8>> = Deque(),
-  // Each job before this one has been given to the runner, or doesn't need to be.
-  unassigned_from: JobId = 0,
 }
 
 // Whether a daemon has started in the folder. If both of the journal's files are missing or empty,
@@ -235,7 +235,7 @@ pub fn Books.hand_out(edit self, handout: Handout) -> CopyId fails Refusal | err
 // `inputs` has each file under the name that the command knows it by.
 pub data Assignment { id: JobId, command: List<Text>, inputs: Map<Text, Stored> }
 
-pub fn Books.next_job(edit self) -> Assignment? {
+pub fn Books.assignment(self, id: JobId) -> Assignment? {
   // Only a pending job is run, and it's given no file but its sources.
   claim if result is some(assigned) {
     @ledger.is_pending(assigned.id)
@@ -247,19 +247,13 @@ pub fn Books.next_job(edit self) -> Assignment? {
     every _, input in assigned.inputs { @ledger.content_of(input.file) == input.content }
   }
 
-  while @ledger.jobs.get(@unassigned_from) is some(job) {
-    id = @unassigned_from
-    @unassigned_from += 1
-    if job.is_pending() {
-      inputs = Map.of(job.sources, source => (@ledger.name_of(source), @stored(source)))
-      return Assignment { id, command: job.order.command, inputs }
-    }
-  }
-
-  none
+  if not @ledger.is_pending(id) { return none }
+  job = @ledger.jobs[id]
+  inputs = Map.of(job.sources, source => (@ledger.name_of(source), @stored(source)))
+  Assignment { id, command: job.order.command, inputs }
 }
 
-pub fn Books.has_job(self, id: JobId) -> Bool { id < @ledger.jobs.size }
+pub fn Books.job_count(self) -> Size { @ledger.jobs.size }
 
 pub fn Books.is_withdrawn(self, id: JobId) -> Bool {
   @ledger.jobs.get(id) is some(job) and job.is_withdrawn

@@ -8,13 +8,39 @@ import ./sandbox { Confinement }
 import ./vault { Draft, Vault }
 import ./work
 
+shared port Queue = Cursor { advance }
+
+// Each job before `next` has been given to a worker, or didn't need to be.
+type Cursor { next: JobId = 0 }
+
+// Returns the job that it passed, or none if it's at the end.
+fn Cursor.advance(edit self, job_count: Size) -> JobId? {
+  if @next >= job_count { return none }
+  @next += 1
+  @next - 1
+}
+
 // A job that's running when the task is canceled stays pending, so the next start runs it again.
 pub fn run_jobs(store: Vault, confinement: Confinement, max_running: Size) {
-  tasks.workers(
-    max_tasks: max_running,
-    () => office.changed.wait_for_item(() => Office.next_job()),
-    job => work.while_allowed(:running(job.id), () => run_job(store, confinement, job)),
-  )
+  with Queue = Cursor {} {
+    tasks.workers(
+      max_tasks: max_running,
+      () => office.changed.wait_for_item(next_job),
+      job => work.while_allowed(:running(job.id), () => run_job(store, confinement, job)),
+    )
+  }
+}
+
+fn next_job() -> Assignment? {
+  claim if result is some(job) {
+    last Office.assignment returned some(assigned) and identical(job, assigned)
+  }
+
+  while Queue.advance(Office.job_count()) is some(id) {
+    if Office.assignment(id) is some(job) { return job }
+  }
+
+  none
 }
 
 fn run_job(store: Vault, confinement: Confinement, job: Assignment) {

@@ -29,7 +29,7 @@ fn Mover.take_postponed(edit self) -> Bool { replace(edit @is_postponed, false) 
 
 // Moves the outputs of jobs that the journal has lost, and any that a crash kept from moving.
 pub fn at_start(vault: Vault) {
-  vault.set_aside_unknown(id => Office.has_job(id))
+  vault.set_aside_unknown(id => id < Office.job_count())
   vault.set_aside(id => Office.is_withdrawn(id))
 }
 
