@@ -22,6 +22,15 @@ pub fn Change.only_restricts(self) -> Bool {
   self is :add_speakers(_, _) | :withdraw(_) | :end_job(_, :failed(_, _))
 }
 
+// Whether the daemon has to refuse to start if the journal loses this change.
+pub fn Change.is_tallied(self) -> Bool {
+  match self {
+    :add_recording(_, _, _) | :add_speakers(_, _) | :withdraw(_) | :submit(_) | :hand_out(_) => true
+    // Losing one of these releases nothing, and a job whose end is lost just runs again.
+    :permit(_) | :settle(_, _) | :end_job(_, _) => false
+  }
+}
+
 pub type Refusal =
   | name_taken(Text)
   | no_such_file(Text)

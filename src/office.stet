@@ -152,7 +152,7 @@ pub fn Books.commit(edit self, change: Change, user: Int?) fails Refusal | error
     @apply(entry)
   }
 
-  if change is not :permit(_) | :settle(_, _) | :end_job(_, _) { @tally.note(@entry_count) }
+  if change.is_tallied() { @tally.note(@entry_count) }
 }
 
 // Whether the journal has accepted an entry for the change.
