@@ -82,15 +82,15 @@ pub fn Refusal.message(self) -> Text {
   }
 }
 
-// Fails with a Refusal unless the change may be made now.
-pub fn check(ledger: Ledger, change: Change) {
-  // Beyond what has to fit, this refuses just a permission that would undo a withdrawal unawares.
-  claim succeeds == (check_fits returned _ and not undoes_unawares(ledger, change))
-  claim before check_fits(checked_in, checked) {
+// Every new change has to pass this, which fails with a Refusal unless it may be made now.
+pub fn check_for_commit(ledger: Ledger, change: Change) {
+  // Beyond a replay's check, it refuses just a permission that would undo a withdrawal unawares.
+  claim succeeds == (check_for_replay returned _ and not undoes_unawares(ledger, change))
+  claim before check_for_replay(checked_in, checked) {
     identical(checked_in, ledger) and checked == change
   }
 
-  check_fits(ledger, change)
+  check_for_replay(ledger, change)
   if change is :permit(permission)
       and not permission.is_again
       and ledger.consents.undone_by(permission) is some(id) {
@@ -104,8 +104,10 @@ spec fn undoes_unawares(ledger: Ledger, change: Change) -> Bool {
     and any wish in ledger.consents.wishes { undoes(ledger.consents, permission, wish) }
 }
 
-// A speaker can't be removed, so this looks for a slip in a name before it's added.
-pub fn check_none_alike(ledger: Ledger, recording: Str, named: [Text]) {
+// A speaker can't be removed, so `add-speaker` looks for a slip in a name before it commits. That
+// can't be part of `check_for_commit`, since --someone-else waives it, and a Change doesn't say
+// whether that was given. Nor can a replay ask it, since a journal may have added alike speakers.
+pub fn check_for_add_speaker(ledger: Ledger, recording: Str, named: [Text]) {
   claim fails
     == (ledger.consents.speakers.get(recording) is some(present) and any name in named {
       not present.has(name) and any speaker in present { likeness(speaker) == likeness(name) }
@@ -122,7 +124,7 @@ pub fn check_none_alike(ledger: Ledger, recording: Str, named: [Text]) {
 
 // Fails with a Refusal unless the change can be applied. That's all that a replay asks, since a
 // permission that was saved before there was an --again took effect without it.
-pub fn check_fits(ledger: Ledger, change: Change) {
+pub fn check_for_replay(ledger: Ledger, change: Change) {
   // A copy is handed out just when its use is permitted, and a withdrawn job can't finish.
   claim if change is :hand_out(handout) { succeeds == ledger.permits(handout.file, handout.use) }
   claim if succeeds and change is :end_job(id, _) { not ledger.jobs[id].is_withdrawn }
@@ -173,7 +175,7 @@ pub fn check_fits(ledger: Ledger, change: Change) {
   }
 }
 
-// Applies a change that `check_fits` has passed.
+// Applies a change that `check_for_replay` has passed.
 pub fn apply(edit ledger: Ledger, change: Change, stamp: Stamp) {
   // A permission adds just what it names, a withdrawal takes just what it names, and no other
   // change touches anyone's wishes.
@@ -246,7 +248,7 @@ pub fn apply(edit ledger: Ledger, change: Change, stamp: Stamp) {
     :permit(permission) => ledger.permit(permission, stamp)
     :withdraw(withdrawal) => ledger.withdraw(withdrawal, stamp)
     :submit(order) => {
-      sources = order.inputs.map(input => ledger.find(input) else panic("check found each input"))
+      sources = order.inputs.map(input => ledger.find(input) else panic("the check found it"))
 
       // allow(slow-guard): a job's inputs are checked once more, which costs little beside the job
       ledger.submit(order, sources)

@@ -5,7 +5,7 @@ const content = Content { size: 0, sha256: "" }
 const stamp = Stamp { at: Moment.epoch(), user: 0 }
 
 fn make(edit ledger: Ledger, change: Change) {
-  check(ledger, change)
+  check_for_commit(ledger, change)
   apply(edit ledger, change, stamp)
 }
 
@@ -29,56 +29,72 @@ fn sample() -> Ledger {
 
 test "a job needs inputs that exist, are finished and permit its use" {
   ledger = sample()
-  expect check(ledger, order("a", "teaching", [])) fails :no_inputs
-  expect check(ledger, order("a", "teaching", ["story", "song"])) fails :no_such_file("song")
-  expect check(ledger, order("a", "teaching", ["clip"])) fails :not_made("clip")
-  expect check(ledger, order("a", "radio", ["story"])) fails :not_permitted("story", "radio")
+  expect check_for_commit(ledger, order("a", "teaching", [])) fails :no_inputs
+  expect check_for_commit(ledger, order("a", "teaching", ["story", "song"])) fails :no_such_file(
+    "song"
+  )
+  expect check_for_commit(ledger, order("a", "teaching", ["clip"])) fails :not_made("clip")
+  expect check_for_commit(ledger, order("a", "radio", ["story"])) fails :not_permitted(
+    "story",
+    "radio",
+  )
 }
 
 test "only a job that made nothing gives its name up" {
   var ledger = sample()
-  expect check(ledger, order(each("story", "clip"), "teaching", ["story"])) fails :name_taken(_)
-  expect check(ledger, :add_recording("story", ["tama"], content)) fails :name_taken("story")
+  expect check_for_commit(ledger, order(each("story", "clip"), "teaching", [
+    "story",
+  ])) fails :name_taken(_)
+  expect check_for_commit(ledger, :add_recording("story", ["tama"], content)) fails :name_taken(
+    "story"
+  )
 
   make(edit ledger, :end_job(0, :failed("it broke", none)))
   make(edit ledger, order("clip", "teaching", ["story"]))
   make(edit ledger, :end_job(1, :made(content)))
-  expect check(ledger, order("clip", "teaching", ["story"])) fails :name_taken("clip")
+  expect check_for_commit(ledger, order("clip", "teaching", ["story"])) fails :name_taken("clip")
 
   // A list of copies to recall names the file, so that name mustn't come to mean another.
   make(edit ledger, :withdraw(Withdrawal { speaker: "mere" }))
-  expect check(ledger, :add_recording("clip", ["tama"], content)) fails :name_taken("clip")
+  expect check_for_commit(ledger, :add_recording("clip", ["tama"], content)) fails :name_taken(
+    "clip"
+  )
 }
 
 test "a job that finishes just after a withdrawal makes nothing" {
   var ledger = sample()
   make(edit ledger, :withdraw(Withdrawal { speaker: "mere" }))
-  expect check(ledger, :end_job(0, :made(content))) fails :not_pending
+  expect check_for_commit(ledger, :end_job(0, :made(content))) fails :not_pending
 }
 
 test "a misspelled withdrawal is refused, and a repeated one isn't" {
   var ledger = sample()
   mere = Withdrawal { speaker: "mere", uses: ["teaching"] }
-  expect check(ledger, :withdraw(Withdrawal { ..mere, speaker: "mer" })) fails :unknown_speaker(
-    "mer"
-  )
-  expect check(ledger, :withdraw(Withdrawal { ..mere, uses: ["teach"] })) fails :unknown_use(
-    "teach"
-  )
-  expect check(ledger, :withdraw(Withdrawal { ..mere, recordings: ["clip"] })) fails :not_a_speaker(
-    "mere",
-    "clip",
-  )
+  expect check_for_commit(ledger, :withdraw(Withdrawal {
+    ..mere,
+    speaker: "mer",
+  })) fails :unknown_speaker("mer")
+
+  expect check_for_commit(ledger, :withdraw(Withdrawal {
+    ..mere,
+    uses: ["teach"],
+  })) fails :unknown_use("teach")
+
+  expect check_for_commit(ledger, :withdraw(Withdrawal {
+    ..mere,
+    recordings: ["clip"],
+  })) fails :not_a_speaker("mere", "clip")
+
   for _ in 0..2 { make(edit ledger, :withdraw(mere)) }
 }
 
 test "speakers are added only to a recording, even one that took a failed job's name" {
   var ledger = sample()
-  expect check(ledger, :add_speakers("song", ["ana"])) fails :no_such_file("song")
-  expect check(ledger, :add_speakers("clip", ["ana"])) fails :not_a_recording("clip")
+  expect check_for_commit(ledger, :add_speakers("song", ["ana"])) fails :no_such_file("song")
+  expect check_for_commit(ledger, :add_speakers("clip", ["ana"])) fails :not_a_recording("clip")
 
   make(edit ledger, :end_job(0, :failed("it broke", none)))
-  expect check(ledger, :add_speakers("clip", ["ana"])) fails :not_a_recording("clip")
+  expect check_for_commit(ledger, :add_speakers("clip", ["ana"])) fails :not_a_recording("clip")
   make(edit ledger, :add_recording("clip", ["tama"], content))
   make(edit ledger, :add_speakers("clip", ["ana"]))
   expect ledger.consents.speakers["clip"] == ["tama", "ana"]
@@ -87,7 +103,7 @@ test "speakers are added only to a recording, even one that took a failed job's 
 test "a job that finishes just after a speaker is added makes nothing" {
   var ledger = sample()
   make(edit ledger, :add_speakers("story", ["ana"]))
-  expect check(ledger, :end_job(0, :made(content))) fails :not_pending
+  expect check_for_commit(ledger, :end_job(0, :made(content))) fails :not_pending
 }
 
 // A slow model, written from the spec's words. It walks back through each file's inputs.

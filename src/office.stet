@@ -27,8 +27,8 @@ pub shared port Office = Books {
   commit,
   hand_out,
   catch_up,
-  check,
-  check_none_alike,
+  check_for_commit,
+  check_for_add_speaker,
   check_made,
   find_made,
   find_errors,
@@ -66,7 +66,7 @@ pub fn Books.open(folder: Path) -> Books {
   var ledger = Ledger.new(), entry_count = 0
   journal = wal.open_blocking(folder, "ledger", record => {
     entry = bytes.try_decode<Entry>(record) else return false
-    changes.check_fits(ledger, entry.change) catch _ { return false }
+    changes.check_for_replay(ledger, entry.change) catch _ { return false }
     changes.apply(edit ledger, entry.change, entry.stamp())
     entry_count += 1
     true
@@ -75,12 +75,14 @@ pub fn Books.open(folder: Path) -> Books {
   Books { ledger, journal, entry_count, tally: Tally.open(folder, entry_count) }
 }
 
-pub fn Books.check(self, change: Change) fails Refusal { changes.check(@ledger, change) }
+pub fn Books.check_for_commit(self, change: Change) fails Refusal {
+  changes.check_for_commit(@ledger, change)
+}
 
-pub fn Books.check_none_alike(self, recording: Str, named: [Text]) fails Refusal {
-  claim succeeds == (changes.check_none_alike(recording: recording, named: named) returned _)
+pub fn Books.check_for_add_speaker(self, recording: Str, named: [Text]) fails Refusal {
+  claim succeeds == (changes.check_for_add_speaker(recording: recording, named: named) returned _)
 
-  changes.check_none_alike(@ledger, recording, named)
+  changes.check_for_add_speaker(@ledger, recording, named)
 }
 
 // If the disk fails, a change that only restricts is applied anyway, and this still fails. No other
@@ -89,7 +91,7 @@ pub fn Books.commit(edit self, change: Change, user: Int?) fails Refusal | error
   // Just this change is applied, once it has been checked and, unless it only restricts, saved.
   claim before changes.apply(_, applied, _) {
     applied == change
-      and changes.check(change: change) returned _
+      and changes.check_for_commit(change: change) returned _
       and (change is :add_speakers(_, _) | :withdraw(_) | :end_job(_, :failed(_, _))
         or is_saved(change))
   }
@@ -110,7 +112,7 @@ pub fn Books.commit(edit self, change: Change, user: Int?) fails Refusal | error
   // is left.
   claim every grant in @ledger.consents.grants {
     ((old @ledger).consents.grants.has(grant) or (succeeds and changes.gives(change, grant)))
-      and (not changes.takes_back(change, grant) or changes.check failed _)
+      and (not changes.takes_back(change, grant) or changes.check_for_commit failed _)
   }
 
   // No yes that a withdrawal covered is given again, unless staff say that they mean to.
@@ -127,7 +129,7 @@ pub fn Books.commit(edit self, change: Change, user: Int?) fails Refusal | error
 
   // A withdrawal or a new speaker that isn't refused takes effect, whatever the disk does.
   claim if change is :add_speakers(_, _) | :withdraw(_) {
-    changes.apply called or changes.check failed _
+    changes.apply called or changes.check_for_commit failed _
   }
 
   // Every change is tallied once it's saved, but for those whose loss releases nothing and costs no
@@ -139,7 +141,7 @@ pub fn Books.commit(edit self, change: Change, user: Int?) fails Refusal | error
   claim before Tally.note(_, _) { is_saved(change) }
   claim if succeeds { @entry_count == old @entry_count + (old @unsaved).size + 1 }
 
-  changes.check(@ledger, change)
+  changes.check_for_commit(@ledger, change)
   entry = Entry { at: Clock.now(), user, change }
   record = bytes.encode(entry)
   if change.only_restricts() {

@@ -41,7 +41,7 @@ pub fn hand_out(store: Vault, edit wire: Wire, stored: Stored, request: Get, use
 
   use = names.key(request.use)
   handout = Handout { file: stored.file, use, recipient: request.recipient, user, at: Clock.now() }
-  Office.check(:hand_out(handout))
+  Office.check_for_commit(:hand_out(handout))
   file = store.open_checked(stored.file, stored.content)
   id = Office.hand_out(handout)
 

@@ -85,7 +85,7 @@ fn add(vault: Vault, edit wire: Wire, request: Add, user: Int) -> Text {
   speakers = names.keys(request.speakers)
 
   // This spares the client a long upload. The commit checks again.
-  Office.check(:add_recording(name, speakers, Content { size, sha256: "" }))
+  Office.check_for_commit(:add_recording(name, speakers, Content { size, sha256: "" }))
   wire.send(Reply.ready)
   vault.with_scratch(folder => {
     draft = Draft.write(folder, write => wire.receive_bytes(size, write))
@@ -101,12 +101,12 @@ fn add_speaker(vault: Vault, request: AddSpeaker, user: Int) -> Text {
   // Nothing is added until the names have been checked, unless staff say that they mean them.
   claim before Office.commit(change, _) {
     change is :add_speakers(recording, named)
-      and (request.someone_else or Office.check_none_alike(recording, named) returned _)
+      and (request.someone_else or Office.check_for_add_speaker(recording, named) returned _)
   }
 
   // Don't wait between this check and the commit, or another task could add an alike name.
   speakers = names.keys(request.speakers)
-  if not request.someone_else { Office.check_none_alike(request.recording, speakers) }
+  if not request.someone_else { Office.check_for_add_speaker(request.recording, speakers) }
 
   // This is committed even if nobody is new, since it may repeat one that was never finished.
   set_aside.restrict(vault, :add_speakers(request.recording, speakers), user, "addition")
