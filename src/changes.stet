@@ -177,6 +177,8 @@ pub fn check_for_replay(ledger: Ledger, change: Change) {
 
 // Applies a change that `check_for_replay` has passed.
 pub fn apply(edit ledger: Ledger, change: Change, stamp: Stamp) {
+  proved require if change is :hand_out(handout) { ledger.permits(handout.file, handout.use) }
+
   // A permission adds just what it names, a withdrawal takes just what it names, and no other
   // change touches anyone's wishes.
   claim every grant: Grant {

@@ -294,7 +294,7 @@ pub fn Ledger.end_job(edit self, id: JobId, outcome: Outcome) {
 }
 
 pub fn Ledger.hand_out(edit self, handout: Handout) {
-  require @permits(handout.file, handout.use)
+  proved require @permits(handout.file, handout.use)
   claim @copies == old @copies + [HandedOut { handout }]
 
   @copies.push(HandedOut { handout })

@@ -172,6 +172,10 @@ fn Books.save(edit self, record: [u8]) {
 }
 
 fn Books.apply(edit self, entry: Entry) {
+  proved require if entry.change is :hand_out(handout) {
+    @ledger.permits(handout.file, handout.use)
+  }
+
   changes.apply(edit @ledger, entry.change, entry.stamp())
   changed.wake_all()
 }
