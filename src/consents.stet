@@ -43,6 +43,9 @@ pub data Wish {
   note: Text?,
 }
 
+// A wish's place in the list. Staff know it by its number, which is one more.
+pub type WishId = Size
+
 pub fn Wish.is_for_all_uses(self) -> Bool { @kind is :withdrew and @uses.is_empty() }
 
 pub spec fn mentions(wish: Wish, grant: Grant) -> Bool {
@@ -99,10 +102,16 @@ pub fn Consents.speaks_in(self, speaker: Str, recording: Str) -> Bool {
 pub fn Consents.covered_by(self, withdrawal: Withdrawal) -> Set<Text> {
   claim every name: Text { result.has(name) == would_cover(self, withdrawal, name) }
 
-  if not withdrawal.recordings.is_empty() { return Set.of(withdrawal.recordings) }
+  Withdrawal { speaker, recordings, .. } = withdrawal
+  if recordings.is_empty() { @recordings_of(speaker) } else { Set.of(recordings) }
+}
+
+pub fn Consents.recordings_of(self, speaker: Str) -> Set<Text> {
+  claim every name: Text { result.has(name) == @speaks_in(speaker, name) }
+
   var theirs = Set<Text>()
   for name, speakers in @speakers {
-    if speakers.has(withdrawal.speaker) { theirs.add(name) }
+    if speakers.has(speaker) { theirs.add(name) }
   }
 
   theirs
@@ -113,8 +122,8 @@ spec fn would_cover(consents: Consents, withdrawal: Withdrawal, recording: Text)
     or (withdrawal.recordings.size == 0 and consents.speaks_in(withdrawal.speaker, recording))
 }
 
-// The place in `wishes` of the latest withdrawal that covered a yes that the permission would add.
-pub fn Consents.undone_by(self, permission: Permission) -> Int? {
+// The latest withdrawal that covered a yes that the permission would add.
+pub fn Consents.undone_by(self, permission: Permission) -> WishId? {
   claim if result is some(id) {
     0 <= id < @wishes.size and undoes(self, permission, @wishes[id])
   }

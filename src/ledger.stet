@@ -395,7 +395,7 @@ pub spec fn is_about(withdrawal: Withdrawal, consents: Consents, recording: Text
 }
 
 // Whether the file is a recording that the withdrawal is about, or was made from one.
-pub spec fn reaches(withdrawal: Withdrawal, consents: Consents, jobs: [Job], file: FileId) -> Bool {
+spec fn reaches(withdrawal: Withdrawal, consents: Consents, jobs: [Job], file: FileId) -> Bool {
   match file {
     :recording(name) => is_about(withdrawal, consents, name)
     :output(id) => id < jobs.size

@@ -110,7 +110,7 @@ fn add_speaker(vault: Vault, request: AddSpeaker, user: Int) -> Text {
 
   // This is committed even if nobody is new, since it may repeat one that was never finished.
   set_aside.restrict(vault, :add_speakers(request.recording, speakers), user, "addition")
-  Office.report(:speakers(request.recording, speakers))
+  Office.report(:add_speaker(request.recording, speakers))
 }
 
 fn permit(request: Permit, user: Int) -> Text {
