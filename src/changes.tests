@@ -9,6 +9,11 @@ fn make(edit ledger: Ledger, change: Change) {
   apply(edit ledger, change, stamp)
 }
 
+fn refusal(ledger: Ledger, change: Change) -> Refusal? {
+  check_for_commit(ledger, change) catch reason { return reason }
+  none
+}
+
 fn order(name: Str, use: Str, inputs: [Text]) -> Change {
   :submit(Order { name, use, inputs, command: ["cat"] })
 }
@@ -29,72 +34,52 @@ fn sample() -> Ledger {
 
 test "a job needs inputs that exist, are finished and permit its use" {
   ledger = sample()
-  expect check_for_commit(ledger, order("a", "teaching", [])) fails :no_inputs
-  expect check_for_commit(ledger, order("a", "teaching", ["story", "song"])) fails :no_such_file(
-    "song"
-  )
-  expect check_for_commit(ledger, order("a", "teaching", ["clip"])) fails :not_made("clip")
-  expect check_for_commit(ledger, order("a", "radio", ["story"])) fails :not_permitted(
-    "story",
-    "radio",
-  )
+  expect refusal(ledger, order("a", "teaching", [])) == :no_inputs
+  expect refusal(ledger, order("a", "teaching", ["story", "song"])) == :no_such_file("song")
+  expect refusal(ledger, order("a", "teaching", ["clip"])) == :not_made("clip")
+  expect refusal(ledger, order("a", "radio", ["story"])) == :not_permitted("story", "radio")
 }
 
 test "only a job that made nothing gives its name up" {
   var ledger = sample()
-  expect check_for_commit(ledger, order(each("story", "clip"), "teaching", [
-    "story",
-  ])) fails :name_taken(_)
-  expect check_for_commit(ledger, :add_recording("story", ["tama"], content)) fails :name_taken(
-    "story"
-  )
+  expect refusal(ledger, order(each("story", "clip"), "teaching", ["story"]))
+    is some(:name_taken(_))
+  expect refusal(ledger, :add_recording("story", ["tama"], content)) == :name_taken("story")
 
   make(edit ledger, :end_job(0, :failed("it broke", none)))
   make(edit ledger, order("clip", "teaching", ["story"]))
   make(edit ledger, :end_job(1, :made(content)))
-  expect check_for_commit(ledger, order("clip", "teaching", ["story"])) fails :name_taken("clip")
+  expect refusal(ledger, order("clip", "teaching", ["story"])) == :name_taken("clip")
 
   // A list of copies to recall names the file, so that name mustn't come to mean another.
   make(edit ledger, :withdraw(Withdrawal { speaker: "mere" }))
-  expect check_for_commit(ledger, :add_recording("clip", ["tama"], content)) fails :name_taken(
-    "clip"
-  )
+  expect refusal(ledger, :add_recording("clip", ["tama"], content)) == :name_taken("clip")
 }
 
 test "a job that finishes just after a withdrawal makes nothing" {
   var ledger = sample()
   make(edit ledger, :withdraw(Withdrawal { speaker: "mere" }))
-  expect check_for_commit(ledger, :end_job(0, :made(content))) fails :not_pending
+  expect refusal(ledger, :end_job(0, :made(content))) == :not_pending
 }
 
 test "a misspelled withdrawal is refused, and a repeated one isn't" {
   var ledger = sample()
   mere = Withdrawal { speaker: "mere", uses: ["teaching"] }
-  expect check_for_commit(ledger, :withdraw(Withdrawal {
-    ..mere,
-    speaker: "mer",
-  })) fails :unknown_speaker("mer")
-
-  expect check_for_commit(ledger, :withdraw(Withdrawal {
-    ..mere,
-    uses: ["teach"],
-  })) fails :unknown_use("teach")
-
-  expect check_for_commit(ledger, :withdraw(Withdrawal {
-    ..mere,
-    recordings: ["clip"],
-  })) fails :not_a_speaker("mere", "clip")
-
+  expect refusal(ledger, :withdraw(Withdrawal { ..mere, speaker: "mer" }))
+    == :unknown_speaker("mer")
+  expect refusal(ledger, :withdraw(Withdrawal { ..mere, uses: ["teach"] })) == :unknown_use("teach")
+  expect refusal(ledger, :withdraw(Withdrawal { ..mere, recordings: ["clip"] }))
+    == :not_a_speaker("mere", "clip")
   for _ in 0..2 { make(edit ledger, :withdraw(mere)) }
 }
 
 test "speakers are added only to a recording, even one that took a failed job's name" {
   var ledger = sample()
-  expect check_for_commit(ledger, :add_speakers("song", ["ana"])) fails :no_such_file("song")
-  expect check_for_commit(ledger, :add_speakers("clip", ["ana"])) fails :not_a_recording("clip")
+  expect refusal(ledger, :add_speakers("song", ["ana"])) == :no_such_file("song")
+  expect refusal(ledger, :add_speakers("clip", ["ana"])) == :not_a_recording("clip")
 
   make(edit ledger, :end_job(0, :failed("it broke", none)))
-  expect check_for_commit(ledger, :add_speakers("clip", ["ana"])) fails :not_a_recording("clip")
+  expect refusal(ledger, :add_speakers("clip", ["ana"])) == :not_a_recording("clip")
   make(edit ledger, :add_recording("clip", ["tama"], content))
   make(edit ledger, :add_speakers("clip", ["ana"]))
   expect ledger.consents.speakers["clip"] == ["tama", "ana"]
@@ -103,7 +88,7 @@ test "speakers are added only to a recording, even one that took a failed job's 
 test "a job that finishes just after a speaker is added makes nothing" {
   var ledger = sample()
   make(edit ledger, :add_speakers("story", ["ana"]))
-  expect check_for_commit(ledger, :end_job(0, :made(content))) fails :not_pending
+  expect refusal(ledger, :end_job(0, :made(content))) == :not_pending
 }
 
 // A slow model, written from the spec's words. It walks back through each file's inputs.
