@@ -1,5 +1,5 @@
 // Whole histories of commands, through the real client and daemon, beside a slow model of the rules
-// in NOTES.md. The model shares no code with the program.
+// in README.md and NOTES.md. The model shares no code with the program.
 import random
 import server/scenarios { read_file, run_command }
 import ./draws { pick, pick_some }
